@@ -1,0 +1,85 @@
+// Exact lengths of time, and places in a bar, as a dancer writes them.
+
+pub type Positive = Int where it >= 1
+pub type Natural = Int where it >= 0
+
+// A length of time, as a fraction of a beat.
+pub data Beats { numerator: Natural, denominator: Positive = 1 }
+
+fn parse_natural(text: Str) -> Natural? { Natural.of(try text.parse_digits(10)) }
+
+fn parse_positive(text: Str) -> Positive? { Positive.of(try text.parse_digits(10)) }
+
+pub Beats is Shown {
+  fn text(self) -> Text {
+    common = @numerator.gcd(@denominator)
+    top = @numerator / common
+    if common == @denominator { "{top}" } else { "{top}/{@denominator / common}" }
+  }
+}
+
+// Reads "2" or "3/2". There are no decimals, since 0.33 would pass for a third and never fill a
+// bar.
+pub Beats is FromText {
+  misfit = "must be a number of beats, such as 4 or 7/2"
+
+  fn read(text: Str) -> Beats? {
+    (top, bottom) = text.cut('/')
+    Beats { numerator: try parse_natural(top), denominator: try parse_positive(bottom else "1") }
+  }
+}
+
+// A place in a bar: a beat, counted from 1, and how far past that beat.
+pub data Count { beat: Positive, past: Beats } where past.numerator < past.denominator
+
+pub Count is Shown {
+  fn text(self) -> Text {
+    if @past.numerator == 0 { return "{@beat}" }
+    is_half = @past.numerator == @past.denominator - @past.numerator
+    if is_half { "{@beat}&" } else { "{@beat}+{@past}" }
+  }
+}
+
+// Reads "2", "2+1/3", or "2&", which is short for "2+1/2".
+fn parse_count(text: Str) -> Count? {
+  if text.strip_suffix("&") is some(beat) {
+    return Count { beat: try parse_positive(beat), past: Beats { numerator: 1, denominator: 2 } }
+  }
+
+  (beat, fraction) = text.cut('+')
+  past = try Beats.read(fraction else "0")
+  if past.numerator >= past.denominator { return none }
+  Count { beat: try parse_positive(beat), past }
+}
+
+// A count that needs a sound, in one bar, or in every bar if none is named.
+pub data Accent { bar: Positive?, count: Count }
+
+pub Accent is Shown {
+  fn text(self) -> Text {
+    if @bar is some(bar) { "{bar}:{@count}" } else { "{@count}" }
+  }
+}
+
+// Reads "3&", or "2:3&" for the second bar only.
+fn parse_accent(text: Str) -> Accent? {
+  (bar, some(count)) = text.cut(':') else return Accent { bar: none, count: try parse_count(text) }
+  Accent { bar: try parse_positive(bar), count: try parse_count(count) }
+}
+
+pub data Accents { items: List<Accent> = [] }
+
+pub Accents is Shown {
+  fn text(self) -> Text { @items.map(accent => "{accent}").join(",") }
+}
+
+pub Accents is FromText {
+  misfit = "must be counts with commas between them, such as 1,2&,3+1/3,2:4"
+
+  fn read(text: Str) -> Accents? {
+    var items = List<Accent>()
+    if text.is_blank() { return Accents {} }
+    for word in text.split(',') { items.push(try parse_accent(word.trim())) }
+    Accents { items }
+  }
+}
