@@ -1,0 +1,86 @@
+// The dancer's list of steps, which has a line for each:
+//
+//     name | length | sounds | shift or stay | free or standing
+import system
+import unicode
+import ./beats { Beats }
+
+// A step's length is divided evenly among its slots. A soft sound can't carry an accent.
+pub type Slot = sound(Text) | soft(Text) | silence
+
+// Whether a step ends with her weight on the other foot.
+pub type Weight = shift | stay
+
+// The foot that begins a step. The standing foot is the one that bears her weight.
+pub type WorkingFoot = free | standing
+
+pub data Step {
+  name: Text,
+  length: Beats,
+  slots: List<Slot>,
+  weight: Weight,
+  foot: WorkingFoot = :free,
+} where length.numerator >= 1, slots.size >= 1
+
+// What identifies a step, however she capitalizes it or reorders the list.
+pub fn Step.key(self) -> Text { unicode.name_key(@name) }
+
+pub table Mistake | message: Str {
+  columns         | "expected name | length | sounds | shift or stay, and perhaps | standing"
+  unprintable     | "it has a control character"
+  no_name         | "the step has no name"
+  same_name       | "an earlier step has the same name"
+  length          | "the length must be a number of beats above 0, such as 1, 1/2 or 2/3"
+  no_sounds       | "list the sounds, or write - for a silent step"
+  parentheses     | "put each soft sound in its own parentheses, as in (brush) (spank)"
+  weight          | "the fourth column must be shift or stay"
+  foot            | "the fifth column must be free or standing"
+}
+
+pub data BadLine { number: Int, mistake: Mistake }
+
+pub BadLine is Shown {
+  fn text(self) -> LogLine { "line {@number}: {system.unquoted_line(@mistake.message)}" }
+}
+
+fn parse_slot(word: Str) -> Slot {
+  if word == "-" { return :silence }
+  inside = word.strip_prefix("(")?.strip_suffix(")")
+  name = inside else word
+  if name.is_empty() or name.has('(') or name.has(')') { fail Mistake.parentheses }
+  if inside is none { :sound(name) } else { :soft(name) }
+}
+
+fn parse_step(line: Str) -> Step {
+  cells = line.split('|').map(cell => unicode.trim(cell).words().list().join(" "))
+  if not (4 <= cells.size <= 5) { fail Mistake.columns }
+  if cells.any(cell => cell.chars.any(c => c.is_unsafe_to_print())) { fail Mistake.unprintable }
+  if cells[0].is_empty() { fail Mistake.no_name }
+
+  length = Beats.read(cells[1]) else fail Mistake.length
+  if length.numerator == 0 { fail Mistake.length }
+
+  slots = cells[2].words().map(word => parse_slot(word))
+  if slots.is_empty() { fail Mistake.no_sounds }
+
+  weight = Weight.from_name(cells[3].lower_ascii()) else fail Mistake.weight
+  var foot = WorkingFoot.free
+  if cells.get(4) is some(word) and not word.is_empty() {
+    foot = WorkingFoot.from_name(word.lower_ascii()) else fail Mistake.foot
+  }
+
+  Step { name: cells[0], length, slots, weight, foot }
+}
+
+// Reads the whole list. Blank lines are skipped, and so are those that begin with #.
+pub fn parse(text: Str) -> List<Step> {
+  var steps = List<Step>(), keys = Set<Text>()
+  for index, line in text.trim_prefix("\u{feff}").lines() {
+    if line.is_blank() or line.trim().starts_with("#") { continue }
+    step = parse_step(line) catch mistake { fail BadLine { number: index + 1, mistake } }
+    if not keys.add(step.key()) { fail BadLine { number: index + 1, mistake: :same_name } }
+    steps.push(step)
+  }
+
+  steps
+}

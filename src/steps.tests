@@ -1,0 +1,51 @@
+test "a step has a length, sounds, a weight and a foot" {
+  expect parse(
+    "\u{feff}# mine\r\n\r\n Swung \t Flap | 1 | (brush) - step | Shift\r\nhop|1/3|hop|stay|standing"
+  )
+    == [
+      Step {
+        name: "Swung Flap",
+        length: Beats { numerator: 1 },
+        slots: [:soft("brush"), :silence, :sound("step")],
+        weight: :shift,
+      },
+      Step {
+        name: "hop",
+        length: Beats { numerator: 1, denominator: 3 },
+        slots: [:sound("hop")],
+        weight: :stay,
+        foot: :standing,
+      },
+    ]
+}
+
+test "a step uses the free foot unless it says otherwise" {
+  expect parse("dig | 1 | dig | stay" + each("", " |", " | free"))[0].foot == :free
+}
+
+test "each mistake is reported with its line" {
+  (line, mistake) = each(
+    ("a | 1 | tap", Mistake.columns),
+    ("a | 1 | tap | stay | free | x", Mistake.columns),
+    ("a\u{1b}[2J | 1 | tap | stay", Mistake.unprintable),
+    (" | 1 | tap | stay", Mistake.no_name),
+    ("BALL  change | 1 | tap | stay", Mistake.same_name),
+    ("a | 0 | tap | stay", Mistake.length),
+    ("a | 0.5 | tap | stay", Mistake.length),
+    ("a | 1 | | stay", Mistake.no_sounds),
+    ("a | 1 | (brush spank) | stay", Mistake.parentheses),
+    ("a | 1 | () | stay", Mistake.parentheses),
+    ("a | 1 | tap | yes", Mistake.weight),
+    ("a | 1 | tap | stay | left", Mistake.foot),
+  )
+  expect parse("ball change | 1 | ball step | stay\n\n{line}") fails BadLine { number: 3, .. }
+  _ = parse("ball change | 1 | ball step | stay\n{line}") catch bad {
+    expect bad.mistake == mistake
+  }
+}
+
+test "a damaged list is read or refused, and never panics" (position: u8, inserted: Text) {
+  line = "flap | 2/3 | (brush) - step | shift | standing"
+  at = Int(position) % line.size
+  _ = parse("{line[..at]}{inserted}{line[at + 1..]}") catch bad { expect bad.number >= 1 }
+}
