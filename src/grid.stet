@@ -1,0 +1,124 @@
+// Lays the steps, the bars and the accents on one grid of ticks. A tick divides every fraction in
+// use, so that triplets and halves add up as whole numbers and nothing is ever rounded.
+import ./beats { Accent, Beats, Count, Natural, Positive }
+import ./steps { Step }
+
+// The music that a phrase has to fit.
+pub data Music { bar: Beats, bars: Positive = 1, accents: List<Accent> = [] }
+  where bar.numerator >= 1
+
+// A step, measured in ticks.
+pub data Move {
+  step: Step,
+  ticks: Positive,
+  strikes: List<Int>,  // How long after its start come the sounds that can carry an accent.
+}
+
+pub data Grid {
+  ticks_per_beat: Positive,
+  bar_ticks: Positive,
+  length: Positive,
+  accents: List<Int>,  // Ticks since the start of the phrase.
+  moves: List<Move>,
+}
+
+// Positions in a grid's `moves`, in the order that they're danced.
+pub type Phrase = List<Int>
+
+pub type GridError = too_many_ticks | accent_outside(Accent)
+
+pub GridError is Shown {
+  fn text(self) -> LogLine {
+    match self {
+      :too_many_ticks => "the lengths are too long or too finely divided to count exactly"
+      :accent_outside(accent) => "the accent {accent} is outside the bars"
+    }
+  }
+}
+
+fn times(a: Positive, b: Positive) -> Positive {
+  claim if succeeds { result == a * b }
+
+  a.checked_mul(b) else fail GridError.too_many_ticks
+}
+
+fn least_common_multiple(a: Positive, b: Positive) -> Positive { times(a / a.gcd(b), b) }
+
+// How many ticks a beat needs, for every sound, bar line and accent to fall on one.
+fn resolution(steps: [Step], music: Music) -> Positive {
+  var ticks: Positive = music.bar.denominator
+  for step in steps {
+    ticks = least_common_multiple(ticks, times(step.length.denominator, step.slots.size))
+  }
+
+  for accent in music.accents {
+    ticks = least_common_multiple(ticks, accent.count.past.denominator)
+  }
+
+  ticks
+}
+
+fn to_ticks(length: Beats, ticks_per_beat: Positive) -> Natural {
+  if length.numerator == 0 { return 0 }
+  times(length.numerator, ticks_per_beat / length.denominator)
+}
+
+fn measure(step: Step, ticks_per_beat: Positive) -> Move {
+  ticks = to_ticks(step.length, ticks_per_beat)
+  var strikes = List<Int>()
+  for index, slot in step.slots {
+    if slot is :sound(_) { strikes.push(index * (ticks / step.slots.size)) }
+  }
+
+  Move { step, ticks, strikes }
+}
+
+// How many ticks into its bar an accent falls.
+fn place_in_bar(accent: Accent, ticks_per_beat: Positive, bar_ticks: Positive) -> Int {
+  place = i128(accent.count.beat - 1) * ticks_per_beat + to_ticks(accent.count.past, ticks_per_beat)
+  if place >= bar_ticks { fail GridError.accent_outside(accent) }
+  Int(place)
+}
+
+fn accent_ticks(music: Music, ticks_per_beat: Positive, bar_ticks: Positive) -> List<Int> {
+  var ticks = List<Int>()
+  for accent in music.accents {
+    place = place_in_bar(accent, ticks_per_beat, bar_ticks)
+    if accent.bar is some(bar) {
+      if bar > music.bars { fail GridError.accent_outside(accent) }
+      ticks.push((bar - 1) * bar_ticks + place)
+    } else {
+      for earlier_bars in 0..music.bars { ticks.push(earlier_bars * bar_ticks + place) }
+    }
+  }
+
+  ticks
+}
+
+pub fn Grid.new(steps: [Step], music: Music) -> Grid {
+  ticks_per_beat = resolution(steps, music)
+  bar_ticks = to_ticks(music.bar, ticks_per_beat)
+  length = times(bar_ticks, music.bars)
+  accents = accent_ticks(music, ticks_per_beat, bar_ticks)
+  moves = steps.map(step => measure(step, ticks_per_beat))
+  Grid { ticks_per_beat, bar_ticks, length, accents, moves }
+}
+
+pub fn Move.shifts(self) -> Bool { @step.weight is :shift }
+
+// Whether a move that starts on this tick ends in time, and sounds each accent that it passes over.
+pub fn Grid.fits(self, move: Move, start: Natural) -> Bool {
+  move.ticks <= @length - start
+    and @accents.all(
+      accent => not (start <= accent < start + move.ticks) or move.strikes.has(accent - start)
+    )
+}
+
+// The bar that a tick is in, counted from 1.
+pub fn Grid.bar_at(self, tick: Natural) -> Int { tick / @bar_ticks + 1 }
+
+pub fn Grid.count_at(self, tick: Natural) -> Count {
+  place = tick % @bar_ticks
+  past = Beats { numerator: place % @ticks_per_beat, denominator: @ticks_per_beat }
+  Count { beat: place / @ticks_per_beat + 1, past }
+}

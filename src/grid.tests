@@ -1,0 +1,39 @@
+import ./samples { grid_of, mixed_steps }
+
+test "triplets and halves are whole numbers of ticks" {
+  grid = grid_of(mixed_steps, "7/2", bars: 2)
+  expect (grid.ticks_per_beat, grid.bar_ticks, grid.length) == (6, 21, 42)
+  expect grid.moves.map(move => move.ticks) == [3, 4, 2]
+  expect grid.moves[1].strikes == [2]
+}
+
+test "an accent is in every bar, unless it names one" {
+  expect grid_of(mixed_steps, "2", bars: 3, accents: "1&,2:2+1/3").accents.sorted()
+    == [3, 15, 20, 27]
+}
+
+test "an accent outside the bars is refused" {
+  accents = each("4&", "5", "3:1", "9223372036854775807")
+  expect grid_of(mixed_steps, "7/2", bars: 2, accents: accents) fails GridError.accent_outside(_)
+}
+
+test "lengths that can't be counted exactly are refused" {
+  fine = "a | 1/4294967311 | a | stay\nb | 1/4294967291 | b | stay"
+  expect grid_of(fine, "1") fails GridError.too_many_ticks
+  expect grid_of(mixed_steps, "4", bars: Int.max_value()) fails GridError.too_many_ticks
+}
+
+test "a move fits if it ends in time and sounds the accents" {
+  grid = grid_of(mixed_steps, "2", accents: "2")
+  start = each(0..=12)
+
+  // From 3 or 5 the shuffle misses the accent on tick 6, and from 6 it only has its soft brush
+  // there.
+  expect grid.fits(grid.moves[1], start) == [0, 1, 2, 4, 7, 8].has(start)
+}
+
+test "counting starts again at each bar line" {
+  grid = grid_of(mixed_steps, "7/2", bars: 2)
+  expect [0, 3, 20, 21, 29].map(tick => "{grid.bar_at(tick)}:{grid.count_at(tick)}")
+    == ["1:1", "1:1&", "1:4+1/3", "2:1", "2:2+1/3"]
+}
