@@ -1,9 +1,9 @@
-// Counts the phrases that fit a grid, without listing them. There are far too many for that, but
-// the ways to finish a phrase depend only on the tick that it has reached and on which foot is
-// free.
+// Counts and numbers the phrases that fit a grid, without listing them. There are far too many for
+// that, but the ways to finish a phrase depend only on the tick that it has reached and on which
+// foot is free.
 import big { Nat }
 import ./beats { Natural }
-import ./grid { Grid, Move }
+import ./grid { Grid, Move, Phrase }
 
 // Steps loop if they leave free the foot that was free before them. Otherwise they switch, and can
 // be repeated on the other side.
@@ -74,4 +74,64 @@ fn Catalog.ways_before(self, position: Natural, tick: Natural, ending: Ending) -
 pub fn Catalog.count(self, ending: Ending? = none) -> Nat {
   if ending is some(chosen) { return @ways_from(0, chosen) }
   @ways_from(0, :loops).add(@ways_from(0, :switches))
+}
+
+// The phrases that loop are numbered from 1, and those that switch follow them. So a number means
+// the same phrase whichever ending she asks for.
+pub fn Catalog.first_number(self, ending: Ending? = none) -> Nat {
+  one = Nat.from_u64(1)
+  if ending == :switches { one.add(@count(:loops)) } else { one }
+}
+
+pub fn Catalog.ending_of(self, phrase: [Int]) -> Ending {
+  var ending = Ending.loops
+  for index in reverse phrase { ending = ending.after(@grid.moves[index]) }
+  ending
+}
+
+// Finds the next move of the way to finish that has `earlier` others before it. That is left as the
+// number of earlier ways that begin with the same move.
+fn Catalog.next_move(self, tick: Natural, ending: Ending, edit earlier: Nat) -> Int {
+  for index, move in @grid.moves {
+    if @grid.fits(move, tick) {
+      earlier =
+        earlier.checked_sub(@ways_from(tick + move.ticks, ending.after(move))) else return index
+    }
+  }
+
+  panic("a tick's ways are the sum of its moves' ways")
+}
+
+// The phrase with this number. Those with the same ending are in dictionary order, by her list.
+pub fn Catalog.phrase(self, number: Nat) -> Phrase? {
+  var ending: Ending = if number.compare(@count(:loops)) <= 0 { :loops } else { :switches }
+  var earlier = try number.checked_sub(@first_number(ending))
+  if earlier.compare(@count(ending)) >= 0 { return none }
+
+  var phrase = Phrase(), tick: Natural = 0
+  while tick < @grid.length {
+    index = @next_move(tick, ending, edit earlier)
+    phrase.push(index)
+    tick += @grid.moves[index].ticks
+    ending = ending.after(@grid.moves[index])
+  }
+
+  phrase
+}
+
+// The number of this run of moves, or none if it doesn't fill the bars and sound the accents.
+pub fn Catalog.number(self, phrase: [Int]) -> Nat? {
+  require every index in phrase { 0 <= index < @grid.moves.size }
+
+  var ending = @ending_of(phrase), tick: Natural = 0
+  var number = @first_number(ending)
+  for index in phrase {
+    move = @grid.moves[index]
+    if not @grid.fits(move, tick) { return none }
+    number = number.add(@ways_before(index, tick, ending))
+    tick += move.ticks
+    ending = ending.after(move)
+  }
+
+  if tick == @grid.length { number } else { none }
 }

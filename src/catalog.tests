@@ -26,3 +26,31 @@ test "a very fine grid costs no more than a coarse one" {
   near_thirds = "a | 1/3 | a | stay\nb | 333333333333/1000000000000 | b | stay"
   expect Catalog(grid_of(near_thirds, "4")).count().decimal() == "1"
 }
+
+test "the numbers run through the model's phrases, with the loops first" (world: World) {
+  catalog = catalog_of(world)
+  loops = world.phrases(same_foot: true)
+  all = loops + world.phrases(same_foot: false)
+  for index, phrase in all {
+    number = Nat.from_u64(u64(index + 1))
+    expect catalog.phrase(number) == phrase
+    expect catalog.number(phrase) == number
+    expect (catalog.ending_of(phrase) is :loops) == (index < loops.size)
+  }
+
+  expect catalog.phrase(Nat.zero()) is none
+  expect catalog.phrase(Nat.from_u64(u64(all.size + 1))) is none
+}
+
+test "a run that's short, long or off the accent has no number" {
+  catalog = Catalog(grid_of(mixed_steps, "1", accents: "1"))
+  runs: List<Phrase> = [[], [0], [0, 2], [0, 1], [0, 0, 0], [1, 2]]
+  expect runs.all(run => catalog.number(run) is none)
+  expect catalog.number([2, 1]) == Nat.from_u64(2)
+}
+
+test "a huge number leads to a phrase, and back" (digits: [u8; 12]) {
+  catalog = Catalog(grid_of(mixed_steps, "4", bars: 16, accents: "1"))
+  number = Nat.from_bytes(digits).add(Nat.from_u64(1))
+  expect catalog.phrase(number) is some(phrase) and catalog.number(phrase) == number
+}
