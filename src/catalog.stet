@@ -135,3 +135,19 @@ pub fn Catalog.number(self, phrase: [Int]) -> Nat? {
 
   if tick == @grid.length { number } else { none }
 }
+
+pub data Numbered { number: Nat, phrase: Phrase }
+
+pub data NoSuchPhrase { number: Nat, count: Nat }
+
+pub NoSuchPhrase is Shown {
+  fn text(self) -> LogLine {
+    if @count.is_zero() { return "no phrase fits these bars and accents" }
+    "there's no phrase {@number}. They're numbered from 1 to {@count}"
+  }
+}
+
+pub fn Catalog.look_up(self, number: Nat) -> Numbered {
+  phrase = @phrase(number) else fail NoSuchPhrase { number, count: @count() }
+  Numbered { number, phrase }
+}

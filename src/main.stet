@@ -1,9 +1,12 @@
 // The command line of `taps`.
+import big { Nat }
 import cli
 import io
+import system
 import ./beats { Accents, Beats, Positive }
 import ./catalog { Catalog, Ending }
 import ./folder
+import ./footwork { Foot }
 import ./grid { Grid, Music }
 import ./report
 
@@ -14,6 +17,7 @@ data Options {
   bars: Positive = 1,  // how many bars a phrase fills
   accents: List<Accents>,  // counts that need a sound, such as 1,2&,3+1/3, or 2:4 for bar 2 alone
   ending: Ending?,  // only phrases that loop, or only those that switch sides
+  lead: Foot = :right,  // the foot that is free as a phrase starts
   command: Command,
 } where beats.numerator >= 1, "--beats must be above 0"
 
@@ -22,12 +26,29 @@ Options is cli.Cli {
   beats as "--beats BEATS",
   accents as "--accents COUNTS",
   ending as "--ending",
+  lead as "--lead FOOT",
   command as "COMMAND"
 }
 
 type Command =
-  | init   // write a steps.txt for you to edit
-  | count  // count the phrases
+  | init                        // write a steps.txt for you to edit
+  | count                       // count the phrases
+  | show(number: PhraseNumber)  // write out a phrase
+
+// A Nat's own reader stops at 5,000 digits, and every number that's printed has to be accepted.
+data PhraseNumber { value: Nat }
+
+PhraseNumber is Shown {
+  fn text(self) -> Text { @value.decimal() }
+}
+
+PhraseNumber is FromText {
+  misfit = "must be a phrase's number, in digits alone"
+
+  fn read(text: Str) -> PhraseNumber? {
+    PhraseNumber { value: try Nat.parse_decimal(text, system.no_limit) }
+  }
+}
 
 fn load_catalog(home: Path, options: Options) -> Catalog {
   accents = options.accents.flat_map(given => given.items)
@@ -44,6 +65,10 @@ fn run(options: Options) -> Text {
       "Wrote steps.txt. Put your own steps in it, and then try `taps count`.\n"
     }
     :count => report.counts(load_catalog(home, options), options.ending)
+    :show(number) => {
+      catalog = load_catalog(home, options)
+      report.chart(catalog, catalog.look_up(number.value), options.lead)
+    }
   }
 }
 

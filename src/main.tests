@@ -27,6 +27,36 @@ test "count gives the phrases with each ending" with scenarios {
   })
 }
 
+test "show writes out the counts, the feet and the accents" with scenarios {
+  with_tool(() => {
+    expect run_command("show 3 --beats 1 --bars 2 --accents 1+1/3 --lead left") == printed("""
+      Phrase 3 leaves the left foot free, so it loops.
+      bar  count  foot   step     sounds
+        1  1      left   shuffle  (brush) >spank
+           1+2/3  right  hop      hop
+        2  1      right  hop      hop
+           1+1/3  right  hop      >hop
+           1+2/3  right  hop      hop
+      """)
+    expect run_command("show 2 --beats 3/2") == printed("""
+      Phrase 2 leaves the left foot free, so it repeats on the other side.
+      bar  count  foot   step     sounds
+        1  1      right  step     step
+           1&     left   shuffle  (brush) spank
+           2+1/6  right  hop      hop
+      """)
+  })
+}
+
+test "a number outside the count is refused" with scenarios {
+  with_tool(() => {
+    number = each(0, 5)
+    expect run_command("show {number} --beats 1")
+      == refused("there's no phrase {number}. They're numbered from 1 to 4")
+    expect run_command("show 1 --beats 1/4") == refused("no phrase fits these bars and accents")
+  })
+}
+
 test "init writes a list that works, and never replaces hers" with scenarios {
   with_tool(() => {
     expect run_command("init --folder new").exit_code == 0
