@@ -1,9 +1,5 @@
 import ./model { World }
-import ./samples { grid_of, mixed_steps }
-
-fn catalog_of(world: World) -> Catalog {
-  Catalog(grid_of(world.step_list(), world.meter.beats, world.meter.bars, world.stress.text))
-}
+import ./samples { catalog_of, grid_of, mixed_steps }
 
 test "the counts match the model's" (world: World) {
   catalog = catalog_of(world)

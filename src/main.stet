@@ -5,6 +5,7 @@ import io
 import system
 import ./beats { Accents, Beats, Positive }
 import ./catalog { Catalog, Ending }
+import ./dependence
 import ./folder
 import ./footwork { Foot }
 import ./grid { Grid, Music }
@@ -34,6 +35,7 @@ type Command =
   | init                        // write a steps.txt for you to edit
   | count                       // count the phrases
   | show(number: PhraseNumber)  // write out a phrase
+  | depends                     // show which step the most phrases depend on
 
 // A Nat's own reader stops at 5,000 digits, and every number that's printed has to be accepted.
 data PhraseNumber { value: Nat }
@@ -68,6 +70,10 @@ fn run(options: Options) -> Text {
     :show(number) => {
       catalog = load_catalog(home, options)
       report.chart(catalog, catalog.look_up(number.value), options.lead)
+    }
+    :depends => {
+      catalog = load_catalog(home, options)
+      report.most_needed(dependence.rank(catalog, options.ending), catalog.count(options.ending))
     }
   }
 }

@@ -57,6 +57,21 @@ test "a number outside the count is refused" with scenarios {
   })
 }
 
+test "depends names the most needed step, or those that tie" with scenarios {
+  with_tool(() => {
+    expect run_command("depends --beats 1") == printed("""
+      The most phrases depend on hop.
+      step     phrases  share
+      hop            3  75.0%
+      shuffle        2  50.0%
+      step           1  25.0%
+      """)
+    expect run_command("depends --beats 5/6").stdout.contains("on step and hop (a tie).")
+    expect run_command("depends --beats 1 --ending switches")
+      == printed("No phrase fits, so none depends on any step.")
+  })
+}
+
 test "init writes a list that works, and never replaces hers" with scenarios {
   with_tool(() => {
     expect run_command("init --folder new").exit_code == 0

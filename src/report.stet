@@ -2,6 +2,7 @@
 import big { Nat }
 import unicode
 import ./catalog { Catalog, Ending, Numbered }
+import ./dependence { Dependence }
 import ./footwork { Foot, dance }
 import ./grid { Grid, Move }
 
@@ -61,4 +62,33 @@ pub fn chart(catalog: Catalog, numbered: Numbered, lead: Foot) -> Text {
   ending = if free == lead { "loops" } else { "repeats on the other side" }
   "Phrase {numbered.number} leaves the {free.name} foot free, so it {ending}.\n"
     + unicode.format_table(rows, [:right])
+}
+
+// Rounds to a tenth, but only says 0% for none and 100% for all.
+fn percentage(part: Nat, whole: Nat) -> Text {
+  if part.is_zero() { return "0%" }
+  if part == whole { return "100%" }
+  tenths = part.to_integer().mul_int(1000).div_rounded(whole.to_integer(), :half_even)?.to_int()
+    else panic("a part is no more than its whole")
+  match tenths {
+    0 => "<0.1%"
+    1000 => ">99.9%"
+    else => "{tenths / 10}.{tenths % 10}%"
+  }
+}
+
+expect [0, 1, 3333, 9999, 10_000].map(n => percentage(Nat.from_u64(u64(n)), Nat.from_u64(10_000)))
+  == ["0%", "<0.1%", "33.3%", ">99.9%", "100%"]
+
+pub fn most_needed(ranking: [Dependence], total: Nat) -> Text {
+  if total.is_zero() { return "No phrase fits, so none depends on any step.\n" }
+  leaders = ranking.filter(row => row.phrases == ranking[0].phrases).map(row => row.step)
+  tie = if leaders.size > 1 { " (a tie)" } else { "" }
+  var rows: List<List<Text>> = [["step", "phrases", "share"]]
+  for row in ranking {
+    rows.push([row.step, amount(row.phrases), percentage(row.phrases, total)])
+  }
+
+  "The most phrases depend on {leaders.join(" and ")}{tie}.\n"
+    + unicode.format_table(rows, [:left, :right, :right])
 }
