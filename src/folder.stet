@@ -1,11 +1,13 @@
 // The files in the dancer's folder.
 import error
 import io
+import json
+import ./practice { Practice }
 import ./steps { Step }
 
 const starter_steps: [u8] = embed "starter_steps.txt"
 
-pub fn steps_path(folder: Path) -> Path { "{folder}/steps.txt" }
+fn steps_path(folder: Path) -> Path { "{folder}/steps.txt" }
 
 // Writes a list of steps for her to edit. It fails if she has one already.
 pub fn create(folder: Path) {
@@ -22,4 +24,22 @@ pub fn read_steps(folder: Path) -> List<Step> {
   list = steps.parse(text) catch bad { fail error.other("{path}, {bad}") }
   if list.is_empty() { fail error.other("{path} lists no steps") }
   list
+}
+
+fn practice_path(folder: Path) -> Path { "{folder}/practiced.json" }
+
+// Only a missing file means that nothing is practiced. Saving over a damaged one would erase it.
+pub fn read_practice(folder: Path) -> Practice {
+  path = practice_path(folder)
+  saved = io.read(path) catch io.Error { reason: :missing, .. } { return Practice() }
+  json.decode_saved<Practice>(saved) catch e { fail error.other("{path} can't be read: {e}") }
+}
+
+// Saves the change whole or not at all, while other runs wait, and returns its result.
+pub fn change_practice<T>(folder: Path, change: fn(edit Practice) -> T) -> T {
+  _lock = io.lock("{folder}/")
+  var practice = read_practice(folder)
+  outcome = change(edit practice)
+  io.save(practice_path(folder), "{json.encode(practice)}\n")
+  outcome
 }

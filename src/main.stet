@@ -9,6 +9,7 @@ import ./dependence
 import ./folder
 import ./footwork { Foot }
 import ./grid { Grid, Music }
+import ./practice { spell }
 import ./report
 
 // Counts the tap phrases that fill your bars exactly, and deals fresh ones to practice.
@@ -32,10 +33,12 @@ Options is cli.Cli {
 }
 
 type Command =
-  | init                        // write a steps.txt for you to edit
-  | count                       // count the phrases
-  | show(number: PhraseNumber)  // write out a phrase
-  | depends                     // show which step the most phrases depend on
+  | init                          // write a steps.txt for you to edit
+  | count                         // count the phrases
+  | show(number: PhraseNumber)    // write out a phrase
+  | depends                       // show which step the most phrases depend on
+  | mark(number: PhraseNumber)    // record a phrase as practiced
+  | unmark(number: PhraseNumber)  // make a phrase fresh again
 
 // A Nat's own reader stops at 5,000 digits, and every number that's printed has to be accepted.
 data PhraseNumber { value: Nat }
@@ -58,6 +61,18 @@ fn load_catalog(home: Path, options: Options) -> Catalog {
   Catalog(Grid(folder.read_steps(home), music))
 }
 
+fn mark(home: Path, catalog: Catalog, number: Nat) -> Text {
+  spelling = spell(catalog.grid, catalog.look_up(number).phrase)
+  folder.change_practice(home, (edit practice) => practice.record([spelling]))
+  "Phrase {number} is practiced: {spelling.join(", ")}\n"
+}
+
+fn unmark(home: Path, catalog: Catalog, number: Nat) -> Text {
+  spelling = spell(catalog.grid, catalog.look_up(number).phrase)
+  folder.change_practice(home, (edit practice) => practice.forget(spelling))
+  "Phrase {number} is fresh: {spelling.join(", ")}\n"
+}
+
 // Carries out the command, and returns what to print.
 fn run(options: Options) -> Text {
   home: Path = options.folder?.path() else "."
@@ -75,6 +90,8 @@ fn run(options: Options) -> Text {
       catalog = load_catalog(home, options)
       report.most_needed(dependence.rank(catalog, options.ending), catalog.count(options.ending))
     }
+    :mark(number) => mark(home, load_catalog(home, options), number.value)
+    :unmark(number) => unmark(home, load_catalog(home, options), number.value)
   }
 }
 

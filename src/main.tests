@@ -72,6 +72,26 @@ test "depends names the most needed step, or those that tie" with scenarios {
   })
 }
 
+test "mark and unmark keep the record by the steps' names" with scenarios {
+  with_tool(() => {
+    expect run_command("mark 2 --beats 1") == printed("Phrase 2 is practiced: shuffle, hop")
+    expect run_command("mark 1 --beats 1") == printed("Phrase 1 is practiced: step, step")
+    expect run_command("unmark 2 --beats 1") == printed("Phrase 2 is fresh: shuffle, hop")
+    expect run_command("mark 5 --beats 1").exit_code == 1
+    expect read_file("practiced.json") == `{"phrases":[["step","step"]]}` + "\n"
+  })
+}
+
+test "a damaged record is reported, and left as it is" with scenarios {
+  damaged = each("", `{}`, `{"phrases":[["step"`, `{"phrases":[],"newer":1}`)
+  with_tool(() => {
+    write_file("practiced.json", damaged)
+    outcome = run_command("mark 1")
+    expect outcome.exit_code == 1 and outcome.stderr.contains("can't be read")
+    expect read_file("practiced.json") == damaged
+  })
+}
+
 test "init writes a list that works, and never replaces hers" with scenarios {
   with_tool(() => {
     expect run_command("init --folder new").exit_code == 0

@@ -1,0 +1,45 @@
+// The record of what she has practiced. It keeps each phrase's steps and not its number, because
+// the numbers change with the accents and whenever she edits her list.
+import json { Json }
+import ./grid { Grid }
+
+// The keys of a phrase's steps, in order.
+pub type Spelling = List<Text>
+
+pub fn spell(grid: Grid, phrase: [Int]) -> Spelling {
+  phrase.map(index => grid.moves[index].step.key())
+}
+
+// The phrase that she has left alone the longest comes first.
+pub type Practice { pub readonly phrases: List<Spelling> }
+
+pub Practice is Json { is_saved = true }
+
+pub fn Practice.new() -> Practice { Practice { phrases: [] } }
+
+// Makes these the most recently practiced phrases.
+pub fn Practice.record(edit self, danced: [Spelling]) {
+  claim every phrase: Spelling {
+    @phrases.has(phrase) == ((old @phrases).has(phrase) or danced.has(phrase))
+  }
+
+  again = Set.of(danced)
+  @phrases.retain(phrase => not again.has(phrase))
+  @phrases.extend(danced)
+}
+
+pub fn Practice.forget(edit self, skipped: Spelling) {
+  claim every phrase: Spelling {
+    @phrases.has(phrase) == ((old @phrases).has(phrase) and phrase != skipped)
+  }
+
+  @phrases.retain(phrase => phrase != skipped)
+}
+
+test "practicing a phrase again moves it to the end" {
+  var practice = Practice()
+  practice.record([["a"], ["a", "b"], ["b"]])
+  practice.record([["a"]])
+  practice.forget(["b"])
+  expect practice.phrases == [["a", "b"], ["a"]]
+}
