@@ -1,0 +1,84 @@
+// Chooses the phrases to practice.
+import big { Nat }
+import random { Rng }
+import ./beats { Natural }
+import ./catalog { Catalog, Ending, Numbered }
+import ./grid { Phrase }
+import ./practice { Practice, spell }
+
+// The moves that a spelling names, or none if one of them is no longer in her list.
+fn find_moves(keys: [Text], spelling: [Text]) -> Phrase? {
+  var phrase = Phrase()
+  for key in spelling { phrase.push(try keys.find(key)) }
+  phrase
+}
+
+// The numbers that her practiced phrases have in this catalog, in the order of the record. One that
+// she practiced to other music counts here if it fits this music too.
+pub fn practiced_numbers(catalog: Catalog, ending: Ending?, practice: Practice) -> Set<Nat> {
+  keys = catalog.grid.moves.map(move => move.step.key())
+  var numbers = Set<Nat>()
+  for spelling in practice.phrases {
+    phrase = find_moves(keys, spelling) else continue
+    number = catalog.number(phrase) else continue
+    if ending is none or ending == catalog.ending_of(phrase) { numbers.add(number) }
+  }
+
+  numbers
+}
+
+// Draws 64 bits more than the limit has, so that no remainder is measurably likelier than another.
+fn random_below(limit: Nat, edit rng: Rng) -> Nat {
+  require not limit.is_zero()
+
+  drawn = Nat.from_bytes(rng.bytes(limit.bytes().size + 8))
+  (drawn.div_rem(limit) else panic("the limit isn't zero")).remainder
+}
+
+// `repeats` are the phrases that she has left alone the longest, for when the fresh ones run out.
+pub data Hand { fresh: List<Numbered>, repeats: List<Numbered>, fresh_left: Nat }
+
+// Chooses this many different phrases, or all that there are.
+fn choose(
+  catalog: Catalog,
+  ending: Ending?,
+  practice: Practice,
+  wanted: Natural,
+  edit rng: Rng,
+) -> Hand {
+  first = catalog.first_number(ending)
+  count = catalog.count(ending)
+  practiced = practiced_numbers(catalog, ending, practice)
+
+  // Even the last fresh phrase takes only about as many draws as the record has phrases.
+  var taken = copy practiced, fresh = List<Numbered>()
+  while fresh.size < wanted and Nat.from_u64(u64(taken.size)).compare(count) < 0 {
+    number = first.add(random_below(count, edit rng))
+    if taken.add(number) { fresh.push(catalog.look_up(number)) }
+  }
+
+  repeats = practiced.keys().first_items(wanted - fresh.size).map(number => catalog.look_up(number))
+  Hand { fresh, repeats, fresh_left: count_left(count, taken) }
+}
+
+fn count_left(count: Nat, taken: Set<Nat>) -> Nat {
+  count.checked_sub(Nat.from_u64(u64(taken.size))) else panic("each number that's taken is counted")
+}
+
+pub fn count_fresh(catalog: Catalog, ending: Ending?, practice: Practice) -> Nat {
+  count_left(catalog.count(ending), practiced_numbers(catalog, ending, practice))
+}
+
+// Chooses a hand, and records it as practiced.
+pub fn deal(
+  catalog: Catalog,
+  ending: Ending?,
+  edit practice: Practice,
+  wanted: Natural,
+  seed: Int,
+) -> Hand {
+  var rng = random.new(seed)
+  hand = choose(catalog, ending, practice, wanted, edit rng)
+  practice.record((hand.fresh + hand.repeats).map(dealt => spell(catalog.grid, dealt.phrase)))
+  hand
+}

@@ -1,0 +1,74 @@
+import ./model { World }
+import ./samples { catalog_of, grid_of, mixed_steps }
+
+type HandSize = Int where 1 <= it <= 12
+data Session { ending: Ending?, wanted: HandSize, seed: Int }
+
+test "fresh phrases come first, and then the stalest" (world: World, sessions: [Session; 5]) {
+  catalog = catalog_of(world)
+  loops = world.phrases(same_foot: true)
+  switches = world.phrases(same_foot: false)
+  var practice = Practice(), danced = List<Phrase>()
+  for session in sessions {
+    allowed = Set.of(match session.ending {
+      none => loops + switches
+      some(:loops) => loops
+      some(:switches) => switches
+    })
+
+    stale = danced.filter(phrase => allowed.has(phrase))
+    fresh_count = allowed.size - stale.size
+
+    hand = deal(catalog, session.ending, edit practice, session.wanted, session.seed)
+    expect hand.fresh.size == min(session.wanted, fresh_count)
+    expect hand.fresh_left.decimal() == "{fresh_count - hand.fresh.size}"
+    expect hand.fresh_left == count_fresh(catalog, session.ending, practice)
+    for dealt in hand.fresh {
+      expect allowed.has(dealt.phrase) and not danced.has(dealt.phrase)
+      danced.push(dealt.phrase)
+    }
+
+    repeats = hand.repeats.map(dealt => dealt.phrase)
+    expect repeats == stale.first_items(session.wanted - hand.fresh.size)
+    danced = danced.filter(phrase => not repeats.has(phrase)) + repeats
+  }
+}
+
+fn deal_all_fresh(catalog: Catalog, edit practice: Practice) -> List<Text> {
+  hand = deal(catalog, none, edit practice, wanted: 99, seed: 1)
+  hand.fresh.map(dealt => spell(catalog.grid, dealt.phrase).join(" ")).sorted()
+}
+
+test "a phrase stays practiced when the accents or the list change" {
+  var practice = Practice()
+  expect deal_all_fresh(Catalog(grid_of(mixed_steps, "1", accents: "1")), edit practice)
+    == ["hop hop hop", "hop shuffle", "step step"]
+  expect deal_all_fresh(Catalog(grid_of(mixed_steps, "1")), edit practice) == ["shuffle hop"]
+
+  edited = """
+    HOP     | 1/3 | hop           | stay | standing
+    stamp   | 1   | stamp         | shift
+    Shuffle | 2/3 | (brush) spank | stay
+    """
+  expect deal_all_fresh(Catalog(grid_of(edited, "1")), edit practice) == ["stamp"]
+
+  // The step that she dropped comes back with its history.
+  expect deal_all_fresh(Catalog(grid_of(mixed_steps, "1")), edit practice).is_empty()
+}
+
+test "a phrase that's recorded twice doesn't hide a fresh one" {
+  var practice = Practice()
+  practice.record([["step", "step"], [], ["step", "step"], ["hop"]])
+  expect deal_all_fresh(Catalog(grid_of(mixed_steps, "1")), edit practice).size == 3
+}
+
+test "draws cover a huge range evenly" {
+  var rng = random.new(7), thirds = [0; 3]
+  for _ in 0..900 {
+    third =
+      random_below(Nat.from_u64(3).shl(198), edit rng).shr(198).to_u64() else panic("it's below 3")
+    thirds[Int(third)] += 1
+  }
+
+  expect thirds.all(hits => 250 < hits < 350)
+}
