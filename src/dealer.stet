@@ -35,6 +35,10 @@ fn random_below(limit: Nat, edit rng: Rng) -> Nat {
   (drawn.div_rem(limit) else panic("the limit isn't zero")).remainder
 }
 
+fn counted_phrase(catalog: Catalog, number: Nat) -> Numbered {
+  Numbered { number, phrase: catalog.phrase(number) else panic("the number is within the count") }
+}
+
 // `repeats` are the phrases that she has left alone the longest, for when the fresh ones run out.
 pub data Hand { fresh: List<Numbered>, repeats: List<Numbered>, fresh_left: Nat }
 
@@ -54,10 +58,11 @@ fn choose(
   var taken = copy practiced, fresh = List<Numbered>()
   while fresh.size < wanted and Nat.from_u64(u64(taken.size)).compare(count) < 0 {
     number = first.add(random_below(count, edit rng))
-    if taken.add(number) { fresh.push(catalog.look_up(number)) }
+    if taken.add(number) { fresh.push(counted_phrase(catalog, number)) }
   }
 
-  repeats = practiced.keys().first_items(wanted - fresh.size).map(number => catalog.look_up(number))
+  repeats =
+    practiced.keys().first_items(wanted - fresh.size).map(number => counted_phrase(catalog, number))
   Hand { fresh, repeats, fresh_left: count_left(count, taken) }
 }
 

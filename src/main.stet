@@ -1,10 +1,12 @@
 // The command line of `taps`.
 import big { Nat }
 import cli
+import error
 import io
 import system
 import ./beats { Accents, Beats, Positive }
 import ./catalog { Catalog, Ending }
+import ./dealer
 import ./dependence
 import ./folder
 import ./footwork { Foot }
@@ -35,10 +37,17 @@ Options is cli.Cli {
 type Command =
   | init                          // write a steps.txt for you to edit
   | count                         // count the phrases
+  | deal(Deal)                    // deal fresh phrases, and record them as practiced
   | show(number: PhraseNumber)    // write out a phrase
   | depends                       // show which step the most phrases depend on
   | mark(number: PhraseNumber)    // record a phrase as practiced
   | unmark(number: PhraseNumber)  // make a phrase fresh again
+
+data Deal {
+  phrases: Positive = 1,  // how many phrases to deal
+}
+
+Deal is cli.Cli { phrases as "-n" }
 
 // A Nat's own reader stops at 5,000 digits, and every number that's printed has to be accepted.
 data PhraseNumber { value: Nat }
@@ -61,6 +70,20 @@ fn load_catalog(home: Path, options: Options) -> Catalog {
   Catalog(Grid(folder.read_steps(home), music))
 }
 
+fn deal(home: Path, options: Options, wanted: Positive) -> Text {
+  catalog = load_catalog(home, options)
+  if catalog.count(options.ending).is_zero() {
+    fail error.other("no phrase fits. Try fewer accents, another ending or more steps")
+  }
+
+  seed = Random.below(Int.max_value())
+  hand = folder.change_practice(home, (edit practice) => {
+    dealer.deal(catalog, options.ending, edit practice, wanted, seed)
+  })
+
+  report.dealt(catalog, hand, options.lead)
+}
+
 fn mark(home: Path, catalog: Catalog, number: Nat) -> Text {
   spelling = spell(catalog.grid, catalog.look_up(number).phrase)
   folder.change_practice(home, (edit practice) => practice.record([spelling]))
@@ -81,7 +104,8 @@ fn run(options: Options) -> Text {
       folder.create(home)
       "Wrote steps.txt. Put your own steps in it, and then try `taps count`.\n"
     }
-    :count => report.counts(load_catalog(home, options), options.ending)
+    :count => report.counts(load_catalog(home, options), options.ending, folder.read_practice(home))
+    :deal(wanted) => deal(home, options, wanted.phrases)
     :show(number) => {
       catalog = load_catalog(home, options)
       report.chart(catalog, catalog.look_up(number.value), options.lead)

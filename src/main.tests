@@ -1,5 +1,8 @@
 // These tests run the real main on a simulated machine.
-import server/scenarios { CommandResult, read_file, run_command, start_command, write_file }
+import server/scenarios {
+  CommandResult, check_all_or_nothing, check_concurrent, read_file, run_command, start_command,
+  write_file,
+}
 import ./samples { mixed_steps }
 
 fn with_tool(scene: fn()) {
@@ -15,14 +18,14 @@ fn refused(message: Str) -> CommandResult {
 test "count gives the phrases with each ending" with scenarios {
   with_tool(() => {
     expect run_command("count --beats 3/2") == printed("""
-                                phrases
-      loop                            0
-      repeat on the other side       11
-      in all                         11
+                                phrases  fresh
+      loop                            0      0
+      repeat on the other side       11     11
+      in all                         11     11
       """)
     expect run_command("count --beats 1 --accents 1 --accents 1+1/3 --ending loops") == printed("""
-            phrases
-      loop        1
+            phrases  fresh
+      loop        1      1
       """)
   })
 }
@@ -82,11 +85,61 @@ test "mark and unmark keep the record by the steps' names" with scenarios {
   })
 }
 
+test "deal gives the last fresh phrase, and only then an old one" with scenarios {
+  with_tool(() => {
+    for number in [1, 4, 2] { expect run_command("mark {number} --beats 1").exit_code == 0 }
+    expect run_command("count --beats 1").stdout.ends_with("4      1\n")
+    expect run_command("deal --beats 1") == printed("""
+      Phrase 3 leaves the right foot free, so it loops.
+      bar  count  foot   step     sounds
+        1  1      left   hop      hop
+           1+1/3  right  shuffle  (brush) spank
+
+      Fresh phrases left: 0
+      """)
+    expect run_command("deal --beats 1") == printed("""
+      No fresh phrases are left, so here is what you've left alone the longest.
+
+      Phrase 1 leaves the right foot free, so it loops.
+      bar  count  foot   step  sounds
+        1  1      right  step  step
+           1&     left   step  step
+      """)
+    expect run_command("deal --beats 1 -n 9").stdout.count("Phrase ") == 4
+    expect run_command("deal --beats 1 --ending switches")
+      == refused("no phrase fits. Try fewer accents, another ending or more steps")
+  })
+}
+
+// Only one phrase fills half a beat, so what's dealt doesn't depend on chance.
+table Writer | arguments: Str {
+  deal       | "deal --beats 1/2"
+  mark       | "mark 2 --beats 1"
+  unmark     | "unmark 1 --beats 3/2"
+}
+
+const readers: List<Text> = ["count --beats 1/2", "count --beats 1", "count --beats 3/2"]
+
+test "two commands at once act as if one ran after the other" (first: Writer, second: Writer)
+    with scenarios {
+  with_tool(() => {
+    expect run_command("mark 1 --beats 3/2").exit_code == 0
+    check_concurrent(first.arguments, second.arguments, reads: readers)
+  })
+}
+
+test "whatever fails, the record is the old one or the new one" with scenarios {
+  with_tool(() => {
+    expect run_command("mark 1 --beats 3/2").exit_code == 0
+    check_all_or_nothing(each(Writer.all).arguments, reads: readers)
+  })
+}
+
 test "a damaged record is reported, and left as it is" with scenarios {
   damaged = each("", `{}`, `{"phrases":[["step"`, `{"phrases":[],"newer":1}`)
   with_tool(() => {
     write_file("practiced.json", damaged)
-    outcome = run_command("mark 1")
+    outcome = run_command(each("mark 1", "deal", "count"))
     expect outcome.exit_code == 1 and outcome.stderr.contains("can't be read")
     expect read_file("practiced.json") == damaged
   })

@@ -2,27 +2,29 @@
 import big { Nat }
 import unicode
 import ./catalog { Catalog, Ending, Numbered }
+import ./dealer { Hand, count_fresh }
 import ./dependence { Dependence }
 import ./footwork { Foot, dance }
 import ./grid { Grid, Move }
+import ./practice { Practice }
 
-table heading(ending: Ending) -> Str {
-  :loops    => "loop"
-  :switches => "repeat on the other side"
+table heading(ending: Ending?) -> Str {
+  some(:loops)    => "loop"
+  some(:switches) => "repeat on the other side"
+  none            => "in all"
 }
 
 fn amount(count: Nat) -> Text { count.decimal().with_commas() }
 
-pub fn counts(catalog: Catalog, ending: Ending?) -> Text {
-  var rows: List<List<Text>> = [["", "phrases"]]
-  for each_ending in Ending.all {
-    if ending is none or ending == each_ending {
-      rows.push([heading(each_ending), amount(catalog.count(each_ending))])
-    }
+pub fn counts(catalog: Catalog, only: Ending?, practice: Practice) -> Text {
+  endings: List<Ending?> = if only is none { [:loops, :switches, none] } else { [only] }
+  var rows: List<List<Text>> = [["", "phrases", "fresh"]]
+  for ending in endings {
+    fresh = count_fresh(catalog, ending, practice)
+    rows.push([heading(ending), amount(catalog.count(ending)), amount(fresh)])
   }
 
-  if ending is none { rows.push(["in all", amount(catalog.count())]) }
-  unicode.format_table(rows, [:left, :right])
+  unicode.format_table(rows, [:left, :right, :right])
 }
 
 // A move's sounds as she wrote them, with a > on each that takes an accent.
@@ -91,4 +93,17 @@ pub fn most_needed(ranking: [Dependence], total: Nat) -> Text {
 
   "The most phrases depend on {leaders.join(" and ")}{tie}.\n"
     + unicode.format_table(rows, [:left, :right, :right])
+}
+
+pub fn dealt(catalog: Catalog, hand: Hand, lead: Foot) -> Text {
+  var parts = hand.fresh.map(numbered => chart(catalog, numbered, lead))
+  parts.push(
+    if hand.repeats.is_empty() {
+      "Fresh phrases left: {amount(hand.fresh_left)}\n"
+    } else {
+      "No fresh phrases are left, so here is what you've left alone the longest.\n"
+    }
+  )
+  parts += hand.repeats.map(numbered => chart(catalog, numbered, lead))
+  parts.join("\n")
 }
