@@ -2,6 +2,7 @@
 // that, but the ways to finish a phrase depend only on the tick that it has reached and on which
 // foot is free.
 import big { Nat }
+import random { Rng }
 import ./beats { Natural }
 import ./grid { Grid, Move, Phrase }
 
@@ -83,6 +84,10 @@ pub fn Catalog.first_number(self, ending: Ending? = none) -> Nat {
   if ending == :switches { one.add(@count(:loops)) } else { one }
 }
 
+pub fn Catalog.ending_at(self, number: Nat) -> Ending {
+  if number.compare(@count(:loops)) <= 0 { :loops } else { :switches }
+}
+
 pub fn Catalog.ending_of(self, phrase: [Int]) -> Ending {
   var ending = Ending.loops
   for index in reverse phrase { ending = ending.after(@grid.moves[index]) }
@@ -104,7 +109,7 @@ fn Catalog.next_move(self, tick: Natural, ending: Ending, edit earlier: Nat) -> 
 
 // The phrase with this number. Those with the same ending are in dictionary order, by her list.
 pub fn Catalog.phrase(self, number: Nat) -> Phrase? {
-  var ending: Ending = if number.compare(@count(:loops)) <= 0 { :loops } else { :switches }
+  var ending = @ending_at(number)
   var earlier = try number.checked_sub(@first_number(ending))
   if earlier.compare(@count(ending)) >= 0 { return none }
 
@@ -134,6 +139,26 @@ pub fn Catalog.number(self, phrase: [Int]) -> Nat? {
   }
 
   if tick == @grid.length { number } else { none }
+}
+
+// Makes up a phrase, choosing each move evenly from those that leave some way to finish.
+pub fn Catalog.wander(self, ending: Ending, edit rng: Rng) -> Phrase {
+  var phrase = Phrase(), tick: Natural = 0, rest = ending
+  while tick < @grid.length {
+    var open = List<Int>()
+    for index, move in @grid.moves {
+      if @grid.fits(move, tick) and not @ways_from(tick + move.ticks, rest.after(move)).is_zero() {
+        open.push(index)
+      }
+    }
+
+    chosen = rng.choice(open) else panic("some phrase has this ending")
+    phrase.push(chosen)
+    tick += @grid.moves[chosen].ticks
+    rest = rest.after(@grid.moves[chosen])
+  }
+
+  phrase
 }
 
 pub data Numbered { number: Nat, phrase: Phrase }

@@ -35,6 +35,19 @@ fn random_below(limit: Nat, edit rng: Rng) -> Nat {
   (drawn.div_rem(limit) else panic("the limit isn't zero")).remainder
 }
 
+// Every phrase is equally likely.
+fn draw_any(catalog: Catalog, ending: Ending?, edit rng: Rng) -> Nat {
+  catalog.first_number(ending).add(random_below(catalog.count(ending), edit rng))
+}
+
+// Nearly all phrases are strings of her shortest steps, which would make for dull practice. This
+// draw gives a long step as good a chance as a short one.
+fn draw_varied(catalog: Catalog, ending: Ending?, edit rng: Rng) -> Nat {
+  possible = Ending.all.filter(either => not catalog.count(either).is_zero())
+  chosen = ending else rng.choice(possible) else panic("there's a phrase to draw")
+  catalog.number(catalog.wander(chosen, edit rng)) else panic("every phrase has a number")
+}
+
 fn counted_phrase(catalog: Catalog, number: Nat) -> Numbered {
   Numbered { number, phrase: catalog.phrase(number) else panic("the number is within the count") }
 }
@@ -50,15 +63,21 @@ fn choose(
   wanted: Natural,
   edit rng: Rng,
 ) -> Hand {
-  first = catalog.first_number(ending)
   count = catalog.count(ending)
   practiced = practiced_numbers(catalog, ending, practice)
 
-  // Even the last fresh phrase takes only about as many draws as the record has phrases.
-  var taken = copy practiced, fresh = List<Numbered>()
+  // A varied draw could take ages to find the last fresh phrase. So after a miss the draws are
+  // even, and need only about as many tries as the record has phrases.
+  var taken = copy practiced, fresh = List<Numbered>(), missed = false
   while fresh.size < wanted and Nat.from_u64(u64(taken.size)).compare(count) < 0 {
-    number = first.add(random_below(count, edit rng))
-    if taken.add(number) { fresh.push(counted_phrase(catalog, number)) }
+    number = if missed {
+      draw_any(catalog, ending, edit rng)
+    } else {
+      draw_varied(catalog, ending, edit rng)
+    }
+
+    missed = not taken.add(number)
+    if not missed { fresh.push(counted_phrase(catalog, number)) }
   }
 
   repeats =

@@ -72,3 +72,17 @@ test "draws cover a huge range evenly" {
 
   expect thirds.all(hits => 250 < hits < 350)
 }
+
+test "a long step is dealt often, though few phrases have it" {
+  // Only 80 of the 337 phrases have one stamp, and one has two.
+  steps = "stamp | 1 | stamp | shift\ntoe | 1/4 | toe | stay\nheel | 1/4 | heel | stay"
+  catalog = Catalog(grid_of(steps, "2"))
+  var with_stamp = 0
+  for seed in 0..300 {
+    var practice = Practice()
+    if deal(catalog, none, edit practice, 1, seed).fresh[0].phrase.has(0) { with_stamp += 1 }
+  }
+
+  // Half the deals switch, which takes a stamp. A third of the rest begin with one.
+  expect 175 < with_stamp < 225
+}
