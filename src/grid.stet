@@ -20,7 +20,7 @@ pub data Grid {
   length: Positive,
   accents: List<Int>,  // Ticks since the start of the phrase.
   moves: List<Move>,
-}
+} where accents.is_sorted()
 
 // Positions in a grid's `moves`, in the order that they're danced.
 pub type Phrase = List<Int>
@@ -92,7 +92,7 @@ fn accent_ticks(music: Music, ticks_per_beat: Positive, bar_ticks: Positive) -> 
     }
   }
 
-  ticks
+  ticks.sorted()
 }
 
 pub fn Grid.new(steps: [Step], music: Music) -> Grid {
@@ -108,10 +108,14 @@ pub fn Move.shifts(self) -> Bool { @step.weight is :shift }
 
 // Whether a move that starts on this tick ends in time, and sounds each accent that it passes over.
 pub fn Grid.fits(self, move: Move, start: Natural) -> Bool {
-  move.ticks <= @length - start
-    and @accents.all(
-      accent => not (start <= accent < start + move.ticks) or move.strikes.has(accent - start)
-    )
+  if move.ticks > @length - start { return false }
+  for index in @accents.partition_point(accent => accent < start)..@accents.size {
+    delay = @accents[index] - start
+    if delay >= move.ticks { break }
+    if not move.strikes.has(delay) { return false }
+  }
+
+  true
 }
 
 // The bar that a tick is in, counted from 1.

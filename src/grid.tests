@@ -8,8 +8,7 @@ test "triplets and halves are whole numbers of ticks" {
 }
 
 test "an accent is in every bar, unless it names one" {
-  expect grid_of(mixed_steps, "2", bars: 3, accents: "1&,2:2+1/3").accents.sorted()
-    == [3, 15, 20, 27]
+  expect grid_of(mixed_steps, "2", bars: 3, accents: "1&,2:2+1/3").accents == [3, 15, 20, 27]
 }
 
 test "an accent outside the bars is refused" {

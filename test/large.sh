@@ -1,0 +1,29 @@
+#!/bin/sh
+# Runs the built program, $PROGRAM, on far more than a dancer would give it.
+set -eu
+
+# Sixty steps, for a whole chorus of 32 bars.
+for length in 1/4 1/3 1/2 2/3 3/4 1 3/2 2/5 2 5/4; do
+  for sounds in 'tap' 'tap tap' 'tap (brush) tap'; do
+    for weight in shift stay; do
+      echo "$sounds $weight $length | $length | $sounds | $weight"
+    done
+  done
+done > steps.txt
+
+chorus() { "$PROGRAM" "$@" --bars 32 --accents '1,2&,4'; }
+
+chorus deal > dealt
+number=$(awk 'NR == 1 { print $2 }' dealt)
+[ "${#number}" -gt 400 ]
+chorus show "$number" > shown
+sed '/^$/,$d' dealt | diff - shown
+[ "$(chorus depends | wc -l)" -eq 62 ]
+
+# All 65,536 phrases of a bar are dealt, each once, before any comes around again.
+printf 'step | 1/4 | step | shift\ndig | 1/4 | dig | stay\n' > steps.txt
+"$PROGRAM" deal -n 65535 > dealt
+"$PROGRAM" deal >> dealt
+[ "$(grep '^Phrase' dealt | sort -u | wc -l)" -eq 65536 ]
+"$PROGRAM" deal > dealt
+grep -q '^No fresh phrases are left' dealt
