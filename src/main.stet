@@ -38,6 +38,7 @@ type Command =
   | init                          // write a steps.txt for you to edit
   | count                         // count the phrases
   | deal(Deal)                    // deal fresh phrases, and record them as practiced
+  | list(Page)                    // list the phrases by number
   | show(number: PhraseNumber)    // write out a phrase
   | depends                       // show which step the most phrases depend on
   | mark(number: PhraseNumber)    // record a phrase as practiced
@@ -48,6 +49,13 @@ data Deal {
 }
 
 Deal is cli.Cli { phrases as "-n" }
+
+data Page {
+  start: PhraseNumber?,    // the first number to list
+  phrases: Positive = 20,  // how many phrases to list
+}
+
+Page is cli.Cli { start as "--from NUMBER", phrases as "-n" }
 
 // A Nat's own reader stops at 5,000 digits, and every number that's printed has to be accepted.
 data PhraseNumber { value: Nat }
@@ -106,6 +114,11 @@ fn run(options: Options) -> Text {
     }
     :count => report.counts(load_catalog(home, options), options.ending, folder.read_practice(home))
     :deal(wanted) => deal(home, options, wanted.phrases)
+    :list(page) => {
+      catalog = load_catalog(home, options)
+      start = page.start?.value else catalog.first_number()
+      report.listing(catalog, options.ending, folder.read_practice(home), start, page.phrases)
+    }
     :show(number) => {
       catalog = load_catalog(home, options)
       report.chart(catalog, catalog.look_up(number.value), options.lead)

@@ -51,6 +51,28 @@ test "show writes out the counts, the feet and the accents" with scenarios {
   })
 }
 
+test "list goes through the numbers a page at a time" with scenarios {
+  with_tool(() => {
+    write_file("steps.txt", "{mixed_steps}\nStamp | 1 | stamp | shift")
+    expect run_command("mark 2 --beats 1").exit_code == 0
+    expect run_command("list --beats 1 -n 2") == printed("""
+      number  ending  fresh  steps
+           1  loops   yes    step, step
+           2  loops   no     shuffle, hop
+      For more, add --from 3
+      """)
+    expect run_command("list --beats 1 --from 4 --ending loops") == printed("""
+      number  ending  fresh  steps
+           4  loops   yes    hop, hop, hop
+      """)
+    expect run_command("list --beats 1 --ending switches") == printed("""
+      number  ending    fresh  steps
+           5  switches  yes    Stamp
+      """)
+    expect run_command("list --beats 1 --from 6") == printed("There are no phrases to list.")
+  })
+}
+
 test "a number outside the count is refused" with scenarios {
   with_tool(() => {
     number = each(0, 5)

@@ -2,7 +2,7 @@
 import big { Nat }
 import unicode
 import ./catalog { Catalog, Ending, Numbered }
-import ./dealer { Hand, count_fresh }
+import ./dealer { Hand, count_fresh, practiced_numbers }
 import ./dependence { Dependence }
 import ./footwork { Foot, dance }
 import ./grid { Grid, Move }
@@ -106,4 +106,31 @@ pub fn dealt(catalog: Catalog, hand: Hand, lead: Foot) -> Text {
   )
   parts += hand.repeats.map(numbered => chart(catalog, numbered, lead))
   parts.join("\n")
+}
+
+// A line for each phrase with this ending, from the number `start` on, up to `limit` lines.
+pub fn listing(
+  catalog: Catalog,
+  ending: Ending?,
+  practice: Practice,
+  start: Nat,
+  limit: Int,
+) -> Text {
+  practiced = practiced_numbers(catalog, ending, practice)
+  first = catalog.first_number(ending)
+  end = first.add(catalog.count(ending))
+  var number = if start.compare(first) < 0 { first } else { start }
+  if number.compare(end) >= 0 { return "There are no phrases to list.\n" }
+
+  var rows: List<List<Text>> = [["number", "ending", "fresh", "steps"]]
+  while rows.size <= limit and number.compare(end) < 0 {
+    phrase = catalog.phrase(number) else panic("the number is within the count")
+    names = phrase.map(index => catalog.grid.moves[index].step.name).join(", ")
+    fresh = if practiced.has(number) { "no" } else { "yes" }
+    rows.push([number.decimal(), catalog.ending_at(number).name, fresh, names])
+    number = number.add(Nat.from_u64(1))
+  }
+
+  more = if number.compare(end) < 0 { "For more, add --from {number}\n" } else { "" }
+  unicode.format_table(rows, [:right]) + more
 }
