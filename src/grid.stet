@@ -36,22 +36,67 @@ pub GridError is Shown {
   }
 }
 
+spec fn divides(part: Int, whole: Int) -> Bool {
+  opaque
+  part >= 1 and whole % part == 0
+}
+
+proof fn divides_its_multiple(part: Int, factor: Int) {
+  require part >= 1
+  claim divides(part, factor * part)
+}
+
+proof fn divides_in_turn(a: Int, b: Int, c: Int) {
+  about divides(a, b), divides(b, c)
+  claim if divides(a, b) and divides(b, c) { divides(a, c) }
+
+  if divides(a, b) and divides(b, c) {
+    prove c == (c / b) * (b / a) * a
+    divides_its_multiple(a, (c / b) * (b / a))
+  }
+}
+
+spec fn is_exact(ticks: Int, length: Beats, ticks_per_beat: Int) -> Bool {
+  ticks * length.denominator == length.numerator * ticks_per_beat
+}
+
 fn times(a: Positive, b: Positive) -> Positive {
   claim if succeeds { result == a * b }
 
   a.checked_mul(b) else fail GridError.too_many_ticks
 }
 
-fn least_common_multiple(a: Positive, b: Positive) -> Positive { times(a / a.gcd(b), b) }
+fn least_common_multiple(a: Positive, b: Positive) -> Positive {
+  claim if succeeds { divides(a, result) and divides(b, result) }
+
+  common = a.gcd(b)
+  prove a / common * b == b / common * a
+  proof divides_its_multiple(a, b / common)
+  proof divides_its_multiple(b, a / common)
+  times(a / common, b)
+}
 
 // How many ticks a beat needs, for every sound, bar line and accent to fall on one.
 fn resolution(steps: [Step], music: Music) -> Positive {
+  claim if succeeds {
+    divides(music.bar.denominator, result)
+      and every step in steps { divides(step.length.denominator, result) }
+  }
+
   var ticks: Positive = music.bar.denominator
-  for step in steps {
+  proof divides_its_multiple(ticks, 1)
+  for index, step in steps {
+    invariant divides(music.bar.denominator, ticks)
+    invariant every done in steps[..index] { divides(done.length.denominator, ticks) }
+
+    proof divides_its_multiple(step.length.denominator, step.slots.size)
     ticks = least_common_multiple(ticks, times(step.length.denominator, step.slots.size))
   }
 
   for accent in music.accents {
+    invariant divides(music.bar.denominator, ticks)
+    invariant every step in steps { divides(step.length.denominator, ticks) }
+
     ticks = least_common_multiple(ticks, accent.count.past.denominator)
   }
 
@@ -59,11 +104,19 @@ fn resolution(steps: [Step], music: Music) -> Positive {
 }
 
 fn to_ticks(length: Beats, ticks_per_beat: Positive) -> Natural {
+  claim if succeeds and divides(length.denominator, ticks_per_beat) {
+    is_exact(result, length, ticks_per_beat)
+  }
+
   if length.numerator == 0 { return 0 }
   times(length.numerator, ticks_per_beat / length.denominator)
 }
 
 fn measure(step: Step, ticks_per_beat: Positive) -> Move {
+  claim if succeeds and divides(step.length.denominator, ticks_per_beat) {
+    result.step == step and is_exact(result.ticks, step.length, ticks_per_beat)
+  }
+
   ticks = to_ticks(step.length, ticks_per_beat)
   var strikes = List<Int>()
   for index, slot in step.slots {
@@ -96,6 +149,17 @@ fn accent_ticks(music: Music, ticks_per_beat: Positive, bar_ticks: Positive) -> 
 }
 
 pub fn Grid.new(steps: [Step], music: Music) -> Grid {
+  // No bar and no step is rounded.
+  claim if succeeds {
+    is_exact(result.bar_ticks, music.bar, result.ticks_per_beat)
+      and result.length == result.bar_ticks * music.bars
+      and result.moves.size == steps.size
+      and every index, move in result.moves {
+        move.step == steps[index]
+          and is_exact(move.ticks, steps[index].length, result.ticks_per_beat)
+      }
+  }
+
   ticks_per_beat = resolution(steps, music)
   bar_ticks = to_ticks(music.bar, ticks_per_beat)
   length = times(bar_ticks, music.bars)
@@ -105,6 +169,16 @@ pub fn Grid.new(steps: [Step], music: Music) -> Grid {
 }
 
 pub fn Move.shifts(self) -> Bool { @step.weight is :shift }
+
+// How long a run of moves lasts.
+pub spec fn Grid.ticks_in(self, run: [Int]) -> Int {
+  run.sum(index => if 0 <= index < @moves.size { @moves[index].ticks } else { 0 })
+}
+
+// How many times a run of moves shifts her weight.
+pub spec fn Grid.shifts_in(self, run: [Int]) -> Int {
+  run.count(index => 0 <= index < @moves.size and @moves[index].step.weight is :shift)
+}
 
 // Whether a move that starts on this tick ends in time, and sounds each accent that it passes over.
 pub fn Grid.fits(self, move: Move, start: Natural) -> Bool {
