@@ -20,7 +20,7 @@ pub data Grid {
   length: Positive,
   accents: List<Int>,  // Ticks since the start of the phrase.
   moves: List<Move>,
-} where accents.is_sorted()
+} where accents.is_sorted(), every accent in accents { 0 <= accent < length }
 
 // Positions in a grid's `moves`, in the order that they're danced.
 pub type Phrase = List<Int>
@@ -181,7 +181,50 @@ pub spec fn Grid.shifts_in(self, run: [Int]) -> Int {
 }
 
 // Whether a move that starts on this tick ends in time, and sounds each accent that it passes over.
+pub spec fn Grid.allows(self, move: Move, start: Int) -> Bool {
+  opaque
+  start + move.ticks <= @length and every accent in @accents {
+    if start <= accent < start + move.ticks {
+      any delay in move.strikes { start + delay == accent }
+    }
+  }
+}
+
+// Whether each move of a run is allowed where it comes.
+pub spec fn Grid.is_opening(self, run: [Int]) -> Bool {
+  claim if result {
+    every index in run { 0 <= index < @moves.size }
+  }
+
+  last = run.last() else return true
+  before = run[..run.size - 1]
+  @is_opening(before) and 0 <= last < @moves.size and @allows(@moves[last], @ticks_in(before))
+}
+
+pub spec fn Grid.is_phrase(self, run: [Int]) -> Bool {
+  @is_opening(run) and @ticks_in(run) == @length
+}
+
+// The ticks on which a run of moves makes a sound that can carry an accent.
+pub spec fn Grid.strikes_in(self, run: [Int]) -> [Int] {
+  last = run.last() else return []
+  before = run[..run.size - 1]
+  move = @moves.get(last) else return []
+  @strikes_in(before) + move.strikes.map(delay => @ticks_in(before) + delay)
+}
+
+// No accent slips between two steps.
+pub proof fn every_accent_is_heard(grid: Grid, run: [Int], accent: Int) {
+  require grid.is_opening(run), grid.accents.has(accent), 0 <= accent < grid.ticks_in(run)
+  claim grid.strikes_in(run).has(accent)
+
+  before = run[..run.size - 1]
+  if accent < grid.ticks_in(before) { every_accent_is_heard(grid, before, accent) }
+}
+
 pub fn Grid.fits(self, move: Move, start: Natural) -> Bool {
+  claim result == @allows(move, start)
+
   if move.ticks > @length - start { return false }
   for index in @accents.partition_point(accent => accent < start)..@accents.size {
     delay = @accents[index] - start
