@@ -6,8 +6,16 @@ import ./grid { Grid }
 // The keys of a phrase's steps, in order.
 pub type Spelling = List<Text>
 
+pub spec fn spells(spelling: [Text], grid: Grid, phrase: [Int]) -> Bool {
+  spelling.size == phrase.size and every at, index in phrase {
+    0 <= index < grid.moves.size and spelling[at] == grid.moves[index].step.key
+  }
+}
+
 pub fn spell(grid: Grid, phrase: [Int]) -> Spelling {
-  phrase.map(index => grid.moves[index].step.key())
+  claim spells(result, grid, phrase)
+
+  phrase.map(index => grid.moves[index].step.key)
 }
 
 // The phrase that she has left alone the longest comes first.
@@ -16,6 +24,10 @@ pub type Practice { pub readonly phrases: List<Spelling> }
 pub Practice is Json { is_saved = true }
 
 pub fn Practice.new() -> Practice { Practice { phrases: [] } }
+
+pub spec fn Practice.includes(self, grid: Grid, phrase: [Int]) -> Bool {
+  any spelling in @phrases { spells(spelling, grid, phrase) }
+}
 
 // Makes these the most recently practiced phrases.
 pub fn Practice.record(edit self, danced: [Spelling]) {

@@ -16,14 +16,12 @@ pub type WorkingFoot = free | standing
 
 pub data Step {
   name: Text,
+  key: Text,  // What identifies it, however she capitalizes it or reorders the list.
   length: Beats,
   slots: List<Slot>,
   weight: Weight,
   foot: WorkingFoot = :free,
 } where length.numerator >= 1, slots.size >= 1
-
-// What identifies a step, however she capitalizes it or reorders the list.
-pub fn Step.key(self) -> Text { unicode.name_key(@name) }
 
 pub table Mistake | message: Str {
   columns         | "expected name | length | sounds | shift or stay, and perhaps | standing"
@@ -69,16 +67,20 @@ fn parse_step(line: Str) -> Step {
     foot = WorkingFoot.from_name(word.lower_ascii()) else fail Mistake.foot
   }
 
-  Step { name: cells[0], length, slots, weight, foot }
+  Step { name: cells[0], key: unicode.name_key(cells[0]), length, slots, weight, foot }
 }
 
 // Reads the whole list. Blank lines are skipped, and so are those that begin with #.
 pub fn parse(text: Str) -> List<Step> {
+  claim if succeeds { result.all_distinct(step => step.key) }
+
   var steps = List<Step>(), keys = Set<Text>()
   for index, line in text.trim_prefix("\u{feff}").lines() {
+    invariant steps.all_distinct(step => step.key) and every step in steps { keys.has(step.key) }
+
     if line.is_blank() or line.trim().starts_with("#") { continue }
     step = parse_step(line) catch mistake { fail BadLine { number: index + 1, mistake } }
-    if not keys.add(step.key()) { fail BadLine { number: index + 1, mistake: :same_name } }
+    if not keys.add(step.key) { fail BadLine { number: index + 1, mistake: :same_name } }
     steps.push(step)
   }
 

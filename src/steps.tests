@@ -5,12 +5,14 @@ test "a step has a length, sounds, a weight and a foot" {
     == [
       Step {
         name: "Swung Flap",
+        key: "swung flap",
         length: Beats { numerator: 1 },
         slots: [:soft("brush"), :silence, :sound("step")],
         weight: :shift,
       },
       Step {
         name: "hop",
+        key: "hop",
         length: Beats { numerator: 1, denominator: 3 },
         slots: [:sound("hop")],
         weight: :stay,
