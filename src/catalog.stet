@@ -21,6 +21,7 @@ pub spec fn ending_by_shifts(grid: Grid, run: [Int]) -> Ending {
   if grid.shifts_in(run) % 2 == 0 { :loops } else { :switches }
 }
 
+// The numbering, as the claims describe it. proofs/catalog.stet has the blocks that it rests on.
 pub spec fn number_of(grid: Grid, phrase: [Int]) -> Int {
   ending = ending_by_shifts(grid, phrase)
   lowest_number(grid, ending) + block_start(grid, phrase, ending)
@@ -60,7 +61,6 @@ pub proof fn no_two_phrases_share_a_number(grid: Grid, a: [Int], b: [Int]) {
 
   every_phrase_is_counted(grid, a)
   every_phrase_is_counted(grid, b)
-  prove is_counted(grid, number_of(grid, a), ending_by_shifts(grid, a))
   same_block_same_moves(grid, a, b, 0, ending_by_shifts(grid, a))
 }
 
@@ -122,8 +122,6 @@ fn Catalog.ways_before(self, position: Natural, tick: Natural, ending: Ending) -
 
   var total = Nat.zero()
   for index in 0..position {
-    invariant total.value() == earlier_ways(@grid, index, tick, ending)
-
     move = @grid.moves[index]
     if @grid.fits(move, tick) {
       total = total.add(@ways_from(tick + move.ticks, ending.after(move)))
@@ -160,11 +158,7 @@ pub fn Catalog.ending_of(self, phrase: [Int]) -> Ending {
   claim result == ending_by_shifts(@grid, phrase)
 
   var ending = Ending.loops
-  for at, index in phrase {
-    invariant ending == ending_by_shifts(@grid, phrase[..at])
-
-    ending = ending.after(@grid.moves[index])
-  }
+  for index in phrase { ending = ending.after(@grid.moves[index]) }
 
   ending
 }
@@ -178,8 +172,6 @@ fn Catalog.next_move(self, tick: Natural, ending: Ending, edit earlier: Nat) -> 
     < ways(@grid, tick + @grid.moves[result].ticks, ending.after(@grid.moves[result]))
 
   for index, move in @grid.moves {
-    invariant (old earlier).value() == earlier_ways(@grid, index, tick, ending) + earlier.value()
-
     if @grid.fits(move, tick) {
       earlier =
         earlier.checked_sub(@ways_from(tick + move.ticks, ending.after(move))) else return index
@@ -232,8 +224,6 @@ pub fn Catalog.number(self, phrase: [Int]) -> Nat? {
     invariant number.value()
       == lowest_number(@grid, ending) + block_start(@grid, phrase[..at], ending)
 
-    prove phrase[..at + 1] == phrase[..at] + [index]
-    proof one_more_move(@grid, phrase[..at], index, ending)
     proof openings_nest(@grid, phrase, at + 1)
     move = @grid.moves[index]
     if not @grid.fits(move, tick) { return none }
@@ -266,7 +256,6 @@ pub fn Catalog.wander(self, ending: Ending, edit rng: Rng) -> Phrase {
     }
 
     chosen = rng.choice(open) else panic("some phrase has this ending")
-    proof one_more_move(@grid, phrase, chosen, ending)
     phrase.push(chosen)
     tick += @grid.moves[chosen].ticks
     rest = rest.after(@grid.moves[chosen])

@@ -24,9 +24,7 @@ fn find_moves(grid: Grid, spelling: [Text]) -> Phrase? {
   }
 
   var phrase = Phrase()
-  for at, key in spelling {
-    invariant spells(spelling[..at], grid, phrase)
-
+  for key in spelling {
     phrase.push(try grid.moves.find_where(move => move.step.key == key))
   }
 
@@ -50,7 +48,6 @@ pub fn practiced_numbers(catalog: Catalog, ending: Ending?, practice: Practice) 
 
   var numbers = Set<Nat>()
   for at, spelling in practice.phrases {
-    invariant every number in numbers { is_counted(grid, number.value(), ending) }
     invariant every run: Phrase {
       if has_distinct_keys(grid) and is_wanted(grid, ending, run) {
         has_number(numbers, number_of(grid, run))

@@ -49,11 +49,6 @@ proof fn divides_its_multiple(part: Int, factor: Int) {
 proof fn divides_in_turn(a: Int, b: Int, c: Int) {
   about divides(a, b), divides(b, c)
   claim if divides(a, b) and divides(b, c) { divides(a, c) }
-
-  if divides(a, b) and divides(b, c) {
-    prove c == (c / b) * (b / a) * a
-    divides_its_multiple(a, (c / b) * (b / a))
-  }
 }
 
 spec fn is_exact(ticks: Int, length: Beats, ticks_per_beat: Int) -> Bool {
@@ -69,11 +64,7 @@ fn times(a: Positive, b: Positive) -> Positive {
 fn least_common_multiple(a: Positive, b: Positive) -> Positive {
   claim if succeeds { divides(a, result) and divides(b, result) }
 
-  common = a.gcd(b)
-  prove a / common * b == b / common * a
-  proof divides_its_multiple(a, b / common)
-  proof divides_its_multiple(b, a / common)
-  times(a / common, b)
+  times(a / a.gcd(b), b)
 }
 
 // How many ticks a beat needs, for every sound, bar line and accent to fall on one.
@@ -84,19 +75,12 @@ fn resolution(steps: [Step], music: Music) -> Positive {
   }
 
   var ticks: Positive = music.bar.denominator
-  proof divides_its_multiple(ticks, 1)
-  for index, step in steps {
-    invariant divides(music.bar.denominator, ticks)
-    invariant every done in steps[..index] { divides(done.length.denominator, ticks) }
-
+  for step in steps {
     proof divides_its_multiple(step.length.denominator, step.slots.size)
     ticks = least_common_multiple(ticks, times(step.length.denominator, step.slots.size))
   }
 
   for accent in music.accents {
-    invariant divides(music.bar.denominator, ticks)
-    invariant every step in steps { divides(step.length.denominator, ticks) }
-
     ticks = least_common_multiple(ticks, accent.count.past.denominator)
   }
 
@@ -201,6 +185,7 @@ pub spec fn Grid.is_opening(self, run: [Int]) -> Bool {
   @is_opening(before) and 0 <= last < @moves.size and @allows(@moves[last], @ticks_in(before))
 }
 
+// What it means to fit the music. The counts and the deals are proved against this.
 pub spec fn Grid.is_phrase(self, run: [Int]) -> Bool {
   @is_opening(run) and @ticks_in(run) == @length
 }

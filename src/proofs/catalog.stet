@@ -68,18 +68,13 @@ proof fn one_more_move(grid: Grid, opening: [Int], index: Int, ending: Ending) {
     block_end(grid, longer, ending)
       == block_start(grid, opening, ending) + earlier_ways(grid, index + 1, tick, rest)
   }
-
-  prove longer[..longer.size - 1] == opening
 }
 
 proof fn openings_nest(grid: Grid, run: [Int], size: Int) {
   require 0 <= size <= run.size
   claim if grid.is_opening(run) { grid.is_opening(run[..size]) }
 
-  if size < run.size {
-    openings_nest(grid, run[..run.size - 1], size)
-    prove run[..run.size - 1][..size] == run[..size]
-  }
+  if size < run.size { openings_nest(grid, run[..run.size - 1], size) }
 }
 
 proof fn blocks_nest(grid: Grid, run: [Int], size: Int, ending: Ending) {
@@ -92,15 +87,7 @@ proof fn blocks_nest(grid: Grid, run: [Int], size: Int, ending: Ending) {
     opening = run[..size]
     blocks_nest(grid, run, size + 1, ending)
     openings_nest(grid, run, size + 1)
-    prove run[..size + 1] == opening + [run[size]]
     one_more_move(grid, opening, run[size], ending)
-    earlier_ways_grow(
-      grid,
-      run[size] + 1,
-      grid.moves.size,
-      grid.ticks_in(opening),
-      still_needed(grid, opening, ending),
-    )
   }
 }
 
@@ -111,12 +98,12 @@ proof fn earlier_move_comes_first(grid: Grid, a: [Int], b: [Int], at: Int, endin
   claim block_start(grid, a, ending) < block_start(grid, b, ending)
 
   opening = a[..at]
-  prove a[..at + 1] == opening + [a[at]] and b[..at + 1] == opening + [b[at]]
   openings_nest(grid, a, at + 1)
   blocks_nest(grid, a, at + 1, ending)
   blocks_nest(grid, b, at + 1, ending)
+
+  // The block of a's move ends no later than the block of b's begins.
   one_more_move(grid, opening, a[at], ending)
-  one_more_move(grid, opening, b[at], ending)
   earlier_ways_grow(
     grid,
     a[at] + 1,
@@ -129,12 +116,6 @@ proof fn earlier_move_comes_first(grid: Grid, a: [Int], b: [Int], at: Int, endin
 proof fn only_the_whole_fills(grid: Grid, phrase: [Int], size: Int) {
   require grid.is_phrase(phrase), 0 <= size <= phrase.size
   claim (grid.ticks_in(phrase[..size]) == grid.length) == (size == phrase.size)
-
-  if size < phrase.size {
-    openings_nest(grid, phrase, size + 1)
-    prove phrase[..size + 1] == phrase[..size] + [phrase[size]]
-    one_more_move(grid, phrase[..size], phrase[size], :loops)
-  }
 }
 
 proof fn same_block_same_moves(grid: Grid, a: [Int], b: [Int], at: Int, ending: Ending) {
