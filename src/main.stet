@@ -100,8 +100,11 @@ fn mark(home: Path, catalog: Catalog, number: Nat) -> Text {
 
 fn unmark(home: Path, catalog: Catalog, number: Nat) -> Text {
   spelling = spell(catalog.grid, catalog.look_up(number).phrase)
-  folder.change_practice(home, (edit practice) => practice.forget(spelling))
-  "Phrase {number} is fresh: {spelling.join(", ")}\n"
+  was_practiced = folder.change_practice(home, (edit practice) => practice.forget(spelling))
+  if was_practiced { return "Phrase {number} is fresh: {spelling.join(", ")}\n" }
+
+  "Phrase {number} was already fresh: {spelling.join(", ")}\n"
+    + "If you meant another, give the --beats, --bars and --accents that it was dealt with.\n"
 }
 
 // Carries out the command, and returns what to print.

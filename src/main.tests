@@ -102,6 +102,7 @@ test "mark and unmark keep the record by the steps' names" with scenarios {
     expect run_command("mark 2 --beats 1") == printed("Phrase 2 is practiced: shuffle, hop")
     expect run_command("mark 1 --beats 1") == printed("Phrase 1 is practiced: step, step")
     expect run_command("unmark 2 --beats 1") == printed("Phrase 2 is fresh: shuffle, hop")
+    expect run_command("unmark 2 --beats 1").stdout.starts_with("Phrase 2 was already fresh")
     expect run_command("mark 5 --beats 1").exit_code == 1
     expect read_file("practiced.json") == `{"phrases":[["step","step"]]}` + "\n"
   })

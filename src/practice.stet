@@ -40,18 +40,21 @@ pub fn Practice.record(edit self, danced: [Spelling]) {
   @phrases.extend(danced)
 }
 
-pub fn Practice.forget(edit self, skipped: Spelling) {
+// Returns whether the phrase was practiced.
+pub fn Practice.forget(edit self, skipped: Spelling) -> Bool {
   claim every phrase: Spelling {
     @phrases.has(phrase) == ((old @phrases).has(phrase) and phrase != skipped)
   }
 
+  was_practiced = @phrases.has(skipped)
   @phrases.retain(phrase => phrase != skipped)
+  was_practiced
 }
 
 test "practicing a phrase again moves it to the end" {
   var practice = Practice()
   practice.record([["a"], ["a", "b"], ["b"]])
   practice.record([["a"]])
-  practice.forget(["b"])
+  expect practice.forget(["b"])
   expect practice.phrases == [["a", "b"], ["a"]]
 }
