@@ -8,6 +8,8 @@
 - **May a step cross a bar line inside a phrase?** Here it may. None runs past the last bar.
 - **Can her weight be on both feet?** Here it's always on one, since the spec's steps either shift it
   or don't. So every phrase either loops or repeats on the other side, and she may ask for one kind.
+- **Must a triplet be finished before a half comes?** Here it needn't, so a step may start on a sixth
+  of a beat, such as 2+5/6. Such phrases are counted and dealt, though they're hard to dance.
 
 ## Rules that must always hold
 1. Every phrase fills my bars exactly, even when triplets mix with halves.
@@ -19,3 +21,19 @@
 7. What I've practiced is never forgotten, unless I ask for that.
 
 ## Other rules
+- Phrases that loop have the lowest numbers. Each kind is in dictionary order, by her list of steps.
+- `--ending` narrows `count`, `deal`, `list` and `depends`. The other commands take any number.
+- A phrase and its mirror image are one phrase. The same steps begun at another point are another.
+- Step names match whatever their case and spacing, and two steps can't share one.
+- A renamed step is a new step, so its phrases are fresh. A step that's dropped and put back keeps
+  its history.
+- A deal chooses among the steps that could come next, and not evenly among all phrases, so that long
+  steps come up too.
+- Once nothing is fresh, a deal says so and gives what she has left alone the longest. If she asks
+  for more phrases than exist, she gets each once.
+- A deal is saved before it's printed, so it stays practiced even if its output is lost.
+- A record that can't be read stops any command that needs it, and is never written over.
+- `init` never replaces a list of steps.
+- An accent outside the bars is refused, and so are lengths whose common unit overflows 64 bits.
+- The exit code is 2 for a command line that can't be read, and 1 for any other refusal, including a
+  deal when no phrase fits.
