@@ -71,12 +71,11 @@ fn least_common_multiple(a: Positive, b: Positive) -> Positive {
 fn resolution(steps: [Step], music: Music) -> Positive {
   claim if succeeds {
     divides(music.bar.denominator, result)
-      and every step in steps { divides(step.length.denominator, result) }
+      and every step in steps { divides(step.length.denominator * step.slots.size, result) }
   }
 
   var ticks: Positive = music.bar.denominator
   for step in steps {
-    proof divides_its_multiple(step.length.denominator, step.slots.size)
     ticks = least_common_multiple(ticks, times(step.length.denominator, step.slots.size))
   }
 
@@ -96,14 +95,56 @@ fn to_ticks(length: Beats, ticks_per_beat: Positive) -> Natural {
   times(length.numerator, ticks_per_beat / length.denominator)
 }
 
-fn measure(step: Step, ticks_per_beat: Positive) -> Move {
-  claim if succeeds and divides(step.length.denominator, ticks_per_beat) {
-    result.step == step and is_exact(result.ticks, step.length, ticks_per_beat)
+// Whether a step that lasts `ticks` makes a sound that isn't soft exactly `delay` after its start.
+spec fn is_loud_after(step: Step, ticks: Int, delay: Int) -> Bool {
+  any index, slot in step.slots {
+    slot is :sound(_) and delay * step.slots.size == index * ticks
+  }
+}
+
+// The step's length and its slots are whole ticks, and the strikes are just its loud sounds.
+spec fn Move.measures(self, step: Step, ticks_per_beat: Int) -> Bool {
+  @step == step
+    and is_exact(@ticks, step.length, ticks_per_beat)
+    and divides(step.slots.size, @ticks)
+    and every delay: Int { @strikes.has(delay) == is_loud_after(step, @ticks, delay) }
+}
+
+proof fn slots_are_whole(step: Step, ticks: Int, ticks_per_beat: Int) {
+  claim if divides(step.length.denominator * step.slots.size, ticks_per_beat)
+      and is_exact(ticks, step.length, ticks_per_beat) {
+    divides(step.slots.size, ticks)
   }
 
+  if divides(step.length.denominator * step.slots.size, ticks_per_beat)
+      and is_exact(ticks, step.length, ticks_per_beat) {
+    unit = ticks_per_beat / (step.length.denominator * step.slots.size)
+    prove ticks_per_beat == unit * step.length.denominator * step.slots.size
+    prove ticks == step.length.numerator * unit * step.slots.size
+    divides_its_multiple(step.slots.size, step.length.numerator * unit)
+  }
+}
+
+fn measure(step: Step, ticks_per_beat: Positive) -> Move {
+  proved require divides(step.length.denominator * step.slots.size, ticks_per_beat)
+  claim if succeeds { result.measures(step, ticks_per_beat) }
+
+  proof divides_its_multiple(step.length.denominator, step.slots.size)
   ticks = to_ticks(step.length, ticks_per_beat)
+  proof slots_are_whole(step, ticks, ticks_per_beat)
+  prove (ticks / step.slots.size) * step.slots.size == ticks
   var strikes = List<Int>()
   for index, slot in step.slots {
+    invariant every delay: Int {
+      strikes.has(delay) == any done in 0..index {
+        step.slots[done] is :sound(_) and delay * step.slots.size == done * ticks
+      }
+    }
+
+    prove every delay: Int {
+      (delay * step.slots.size == index * ticks) == (delay == index * (ticks / step.slots.size))
+    }
+
     if slot is :sound(_) { strikes.push(index * (ticks / step.slots.size)) }
   }
 
@@ -133,15 +174,12 @@ fn accent_ticks(music: Music, ticks_per_beat: Positive, bar_ticks: Positive) -> 
 }
 
 pub fn Grid.new(steps: [Step], music: Music) -> Grid {
-  // No bar and no step is rounded.
+  // No bar, step or sound is rounded, and no soft sound strikes.
   claim if succeeds {
     is_exact(result.bar_ticks, music.bar, result.ticks_per_beat)
       and result.length == result.bar_ticks * music.bars
       and result.moves.size == steps.size
-      and every index, move in result.moves {
-        move.step == steps[index]
-          and is_exact(move.ticks, steps[index].length, result.ticks_per_beat)
-      }
+      and every index, move in result.moves { move.measures(steps[index], result.ticks_per_beat) }
   }
 
   ticks_per_beat = resolution(steps, music)
