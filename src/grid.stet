@@ -1,5 +1,7 @@
 // Lays the steps, the bars and the accents on one grid of ticks. A tick divides every fraction in
 // use, so that triplets and halves add up as whole numbers and nothing is ever rounded.
+part proofs/grid
+
 import ./beats { Accent, Beats, Count, Natural, Positive }
 import ./steps { Step }
 
@@ -41,16 +43,6 @@ spec fn divides(part: Int, whole: Int) -> Bool {
   part >= 1 and whole % part == 0
 }
 
-proof fn divides_its_multiple(part: Int, factor: Int) {
-  require part >= 1
-  claim divides(part, factor * part)
-}
-
-proof fn divides_in_turn(a: Int, b: Int, c: Int) {
-  about divides(a, b), divides(b, c)
-  claim if divides(a, b) and divides(b, c) { divides(a, c) }
-}
-
 spec fn is_exact(ticks: Int, length: Beats, ticks_per_beat: Int) -> Bool {
   ticks * length.denominator == length.numerator * ticks_per_beat
 }
@@ -72,6 +64,7 @@ fn resolution(steps: [Step], music: Music) -> Positive {
   claim if succeeds {
     divides(music.bar.denominator, result)
       and every step in steps { divides(step.length.denominator * step.slots.size, result) }
+      and every accent in music.accents { divides(accent.count.past.denominator, result) }
   }
 
   var ticks: Positive = music.bar.denominator
@@ -104,30 +97,16 @@ spec fn is_loud_after(step: Step, ticks: Int, delay: Int) -> Bool {
 
 // The step's length and its slots are whole ticks, and the strikes are just its loud sounds.
 spec fn Move.measures(self, step: Step, ticks_per_beat: Int) -> Bool {
+  opaque
   @step == step
     and is_exact(@ticks, step.length, ticks_per_beat)
     and divides(step.slots.size, @ticks)
     and every delay: Int { @strikes.has(delay) == is_loud_after(step, @ticks, delay) }
 }
 
-proof fn slots_are_whole(step: Step, ticks: Int, ticks_per_beat: Int) {
-  claim if divides(step.length.denominator * step.slots.size, ticks_per_beat)
-      and is_exact(ticks, step.length, ticks_per_beat) {
-    divides(step.slots.size, ticks)
-  }
-
-  if divides(step.length.denominator * step.slots.size, ticks_per_beat)
-      and is_exact(ticks, step.length, ticks_per_beat) {
-    unit = ticks_per_beat / (step.length.denominator * step.slots.size)
-    prove ticks_per_beat == unit * step.length.denominator * step.slots.size
-    prove ticks == step.length.numerator * unit * step.slots.size
-    divides_its_multiple(step.slots.size, step.length.numerator * unit)
-  }
-}
-
 fn measure(step: Step, ticks_per_beat: Positive) -> Move {
   proved require divides(step.length.denominator * step.slots.size, ticks_per_beat)
-  claim if succeeds { result.measures(step, ticks_per_beat) }
+  claim if succeeds { result.measures(step, ticks_per_beat) } else { fails :too_many_ticks }
 
   proof divides_its_multiple(step.length.denominator, step.slots.size)
   ticks = to_ticks(step.length, ticks_per_beat)
@@ -151,35 +130,159 @@ fn measure(step: Step, ticks_per_beat: Positive) -> Move {
   Move { step, ticks, strikes }
 }
 
+// Whether this many ticks into a bar is exactly this count.
+spec fn is_on_count(place: Int, count: Count, ticks_per_beat: Int) -> Bool {
+  opaque
+  is_exact(place - (count.beat - 1) * ticks_per_beat, count.past, ticks_per_beat)
+}
+
+// Whether an accent is past the end of a bar, or names a bar that isn't there.
+spec fn is_outside(accent: Accent, music: Music) -> Bool {
+  past = accent.count.past
+  (accent.bar else 1) > music.bars
+    or ((accent.count.beat - 1) * past.denominator + past.numerator) * music.bar.denominator
+      >= music.bar.numerator * past.denominator
+}
+
+// Whether an accent is inside the bars, and on a tick and not between two.
+spec fn has_place(accent: Accent, music: Music, ticks_per_beat: Int, bar_ticks: Int) -> Bool {
+  opaque
+  not is_outside(accent, music)
+    and any place in 0..bar_ticks { is_on_count(place, accent.count, ticks_per_beat) }
+}
+
+// Whether an accent asks for a sound on this tick of the phrase.
+spec fn falls_on(
+  accent: Accent,
+  tick: Int,
+  bars: Int,
+  ticks_per_beat: Int,
+  bar_ticks: Positive,
+) -> Bool {
+  opaque
+  (accent.bar is none or accent.bar == tick / bar_ticks + 1)
+    and 0 <= tick < bars * bar_ticks
+    and is_on_count(tick % bar_ticks, accent.count, ticks_per_beat)
+}
+
 // How many ticks into its bar an accent falls.
-fn place_in_bar(accent: Accent, ticks_per_beat: Positive, bar_ticks: Positive) -> Int {
+fn place_in_bar(
+  accent: Accent,
+  music: Music,
+  ticks_per_beat: Positive,
+  bar_ticks: Positive,
+) -> Int {
+  proved require divides(accent.count.past.denominator, ticks_per_beat)
+  proved require is_exact(bar_ticks, music.bar, ticks_per_beat)
+  claim if succeeds {
+    not is_outside(accent, music)
+      and 0 <= result < bar_ticks
+      and is_on_count(result, accent.count, ticks_per_beat)
+  }
+
+  claim if fails :accent_outside(refused) { refused == accent and is_outside(accent, music) }
+
   place = i128(accent.count.beat - 1) * ticks_per_beat + to_ticks(accent.count.past, ticks_per_beat)
-  if place >= bar_ticks { fail GridError.accent_outside(accent) }
+  spec past = accent.count.past
+  proof compares_alike(
+    place,
+    (accent.count.beat - 1) * past.denominator + past.numerator,
+    past.denominator,
+    bar_ticks,
+    music.bar.numerator,
+    music.bar.denominator,
+    ticks_per_beat,
+  )
+  if place >= bar_ticks or (accent.bar else 1) > music.bars {
+    fail GridError.accent_outside(accent)
+  }
+
   Int(place)
 }
 
-fn accent_ticks(music: Music, ticks_per_beat: Positive, bar_ticks: Positive) -> List<Int> {
-  var ticks = List<Int>()
-  for accent in music.accents {
-    place = place_in_bar(accent, ticks_per_beat, bar_ticks)
-    if accent.bar is some(bar) {
-      if bar > music.bars { fail GridError.accent_outside(accent) }
-      ticks.push((bar - 1) * bar_ticks + place)
-    } else {
-      for earlier_bars in 0..music.bars { ticks.push(earlier_bars * bar_ticks + place) }
+fn ticks_of_accent(
+  accent: Accent,
+  music: Music,
+  ticks_per_beat: Positive,
+  bar_ticks: Positive,
+) -> List<Int> {
+  proved require divides(accent.count.past.denominator, ticks_per_beat)
+  proved require is_exact(bar_ticks, music.bar, ticks_per_beat)
+  claim if succeeds {
+    has_place(accent, music, ticks_per_beat, bar_ticks) and every tick: Int {
+      result.has(tick) == falls_on(accent, tick, music.bars, ticks_per_beat, bar_ticks)
     }
+  }
+
+  claim if fails :accent_outside(refused) { refused == accent and is_outside(accent, music) }
+
+  place = place_in_bar(accent, music, ticks_per_beat, bar_ticks)
+  if accent.bar is some(bar) { return [(bar - 1) * bar_ticks + place] }
+  ticks = List.filled_by(music.bars, earlier_bars => earlier_bars * bar_ticks + place)
+  prove every tick: Int {
+    if falls_on(accent, tick, music.bars, ticks_per_beat, bar_ticks) {
+      ticks.get(tick / bar_ticks) == tick
+    }
+  }
+
+  ticks
+}
+
+fn accent_ticks(music: Music, ticks_per_beat: Positive, bar_ticks: Positive) -> List<Int> {
+  proved require every accent in music.accents {
+    divides(accent.count.past.denominator, ticks_per_beat)
+  }
+
+  proved require is_exact(bar_ticks, music.bar, ticks_per_beat)
+  claim if succeeds {
+    every tick: Int {
+      result.has(tick) == any accent in music.accents {
+        falls_on(accent, tick, music.bars, ticks_per_beat, bar_ticks)
+      }
+    }
+  }
+
+  claim if succeeds {
+    every accent in music.accents { has_place(accent, music, ticks_per_beat, bar_ticks) }
+  }
+
+  claim if fails :accent_outside(refused) {
+    music.accents.has(refused) and is_outside(refused, music)
+  }
+
+  var ticks = List<Int>()
+  for at, accent in music.accents {
+    invariant every tick: Int {
+      ticks.has(tick) == any done in 0..at {
+        falls_on(music.accents[done], tick, music.bars, ticks_per_beat, bar_ticks)
+      }
+    }
+
+    ticks += ticks_of_accent(accent, music, ticks_per_beat, bar_ticks)
   }
 
   ticks.sorted()
 }
 
+// Whether the grid is true to her steps and her music: nothing is rounded, dropped or added.
+pub spec fn Grid.lays_out(self, steps: [Step], music: Music) -> Bool {
+  is_exact(@bar_ticks, music.bar, @ticks_per_beat)
+    and @length == @bar_ticks * music.bars
+    and @moves.size == steps.size
+    and (every index, move in @moves { move.measures(steps[index], @ticks_per_beat) })
+    and (every accent in music.accents { has_place(accent, music, @ticks_per_beat, @bar_ticks) })
+    and every tick: Int {
+      @accents.has(tick) == any accent in music.accents {
+        falls_on(accent, tick, music.bars, @ticks_per_beat, @bar_ticks)
+      }
+    }
+}
+
 pub fn Grid.new(steps: [Step], music: Music) -> Grid {
-  // No bar, step or sound is rounded, and no soft sound strikes.
-  claim if succeeds {
-    is_exact(result.bar_ticks, music.bar, result.ticks_per_beat)
-      and result.length == result.bar_ticks * music.bars
-      and result.moves.size == steps.size
-      and every index, move in result.moves { move.measures(steps[index], result.ticks_per_beat) }
+  claim if succeeds { result.lays_out(steps, music) }
+
+  claim if fails :accent_outside(refused) {
+    music.accents.has(refused) and is_outside(refused, music)
   }
 
   ticks_per_beat = resolution(steps, music)
@@ -259,9 +362,15 @@ pub fn Grid.fits(self, move: Move, start: Natural) -> Bool {
 }
 
 // The bar that a tick is in, counted from 1.
-pub fn Grid.bar_at(self, tick: Natural) -> Int { tick / @bar_ticks + 1 }
+pub fn Grid.bar_at(self, tick: Natural) -> Int {
+  claim (result - 1) * @bar_ticks <= tick < result * @bar_ticks
+
+  tick / @bar_ticks + 1
+}
 
 pub fn Grid.count_at(self, tick: Natural) -> Count {
+  claim is_on_count(tick % @bar_ticks, result, @ticks_per_beat)
+
   place = tick % @bar_ticks
   past = Beats { numerator: place % @ticks_per_beat, denominator: @ticks_per_beat }
   Count { beat: place / @ticks_per_beat + 1, past }

@@ -11,6 +11,11 @@ test "an accent is in every bar, unless it names one" {
   expect grid_of(mixed_steps, "2", bars: 3, accents: "1&,2:2+1/3").accents == [3, 15, 20, 27]
 }
 
+test "an accent that no step's sounds divide gets its own tick" {
+  grid = grid_of(mixed_steps, "7/2", accents: "4+2/5,1+1/5,1+2/10")
+  expect (grid.ticks_per_beat, grid.accents) == (30, [6, 6, 102])
+}
+
 test "an accent outside the bars is refused" {
   accents = each("4&", "5", "3:1", "9223372036854775807")
   expect grid_of(mixed_steps, "7/2", bars: 2, accents: accents) fails GridError.accent_outside(_)
