@@ -331,21 +331,72 @@ pub spec fn Grid.is_phrase(self, run: [Int]) -> Bool {
   @is_opening(run) and @ticks_in(run) == @length
 }
 
-// The ticks on which a run of moves makes a sound that can carry an accent.
-pub spec fn Grid.strikes_in(self, run: [Int]) -> [Int] {
-  last = run.last() else return []
+// Whether a run makes a loud sound exactly on this tick. It goes by the sounds that she listed, and
+// not by the strikes that were worked out from them.
+spec fn Grid.is_loud_on(self, run: [Int], tick: Int) -> Bool {
+  last = run.last() else return false
   before = run[..run.size - 1]
-  move = @moves.get(last) else return []
-  @strikes_in(before) + move.strikes.map(delay => @ticks_in(before) + delay)
+  move = @moves.get(last) else return false
+  @is_loud_on(before, tick) or is_loud_after(move.step, move.ticks, tick - @ticks_in(before))
 }
 
-// No accent slips between two steps.
-pub proof fn every_accent_is_heard(grid: Grid, run: [Int], accent: Int) {
-  require grid.is_opening(run), grid.accents.has(accent), 0 <= accent < grid.ticks_in(run)
-  claim grid.strikes_in(run).has(accent)
+// Every phrase has a loud sound on each accent's count, in each bar that she asked for it in.
+pub proof fn every_accent_has_a_sound(
+  grid: Grid,
+  steps: [Step],
+  music: Music,
+  phrase: [Int],
+  accent: Accent,
+  bar: Int,
+) {
+  require grid.lays_out(steps, music), grid.is_phrase(phrase), music.accents.has(accent)
+  require accent.bar == bar or (accent.bar is none and 1 <= bar <= music.bars)
+  claim any place in 0..grid.bar_ticks {
+    is_on_count(place, accent.count, grid.ticks_per_beat)
+      and grid.is_loud_on(phrase, (bar - 1) * grid.bar_ticks + place)
+  }
 
-  before = run[..run.size - 1]
-  if accent < grid.ticks_in(before) { every_accent_is_heard(grid, before, accent) }
+  prove has_place(accent, music, grid.ticks_per_beat, grid.bar_ticks)
+  prove 1 <= bar <= music.bars
+  prove every place in 0..grid.bar_ticks {
+    if is_on_count(place, accent.count, grid.ticks_per_beat) {
+      grid.is_loud_on(phrase, (bar - 1) * grid.bar_ticks + place)
+    }
+  } by {
+    tick = (bar - 1) * grid.bar_ticks + place
+    prove falls_on(accent, tick, music.bars, grid.ticks_per_beat, grid.bar_ticks)
+    prove 0 <= tick < grid.length
+    every_accent_is_heard(grid, phrase, tick)
+    strikes_are_loud(grid, phrase, tick)
+  }
+}
+
+// Nothing else is asked of a phrase: a run is one if it fills the bars and sounds her accents.
+pub proof fn whatever_fits_is_a_phrase(grid: Grid, steps: [Step], music: Music, run: [Int]) {
+  require grid.lays_out(steps, music), every index in run { 0 <= index < steps.size }
+  require grid.ticks_in(run) == grid.length
+  require every accent in music.accents {
+    every tick in 0..grid.length {
+      if falls_on(accent, tick, music.bars, grid.ticks_per_beat, grid.bar_ticks) {
+        grid.is_loud_on(run, tick)
+      }
+    }
+  }
+
+  claim grid.is_phrase(run)
+
+  prove every tick in grid.accents { grid.strikes_in(run).has(tick) } by {
+    prove grid.accents.has(tick)
+    strikes_are_loud(grid, run, tick)
+  }
+
+  prove every move in grid.moves {
+    every delay in move.strikes { 0 <= delay < move.ticks }
+  } by {
+    strikes_are_inside(move, grid.ticks_per_beat)
+  }
+
+  heard_runs_are_allowed(grid, run)
 }
 
 pub fn Grid.fits(self, move: Move, start: Natural) -> Bool {

@@ -1,4 +1,4 @@
-// The arithmetic of ticks and fractions that the grid's claims rest on.
+// Why ticks can stand in for fractions of a beat, and strikes for her sounds.
 part of grid
 
 proof fn divides_its_multiple(part: Int, factor: Int) {
@@ -47,5 +47,77 @@ proof fn a_count_has_one_place(a: Int, b: Int, count: Count, ticks_per_beat: Int
   about is_on_count(a, count, ticks_per_beat), is_on_count(b, count, ticks_per_beat)
   claim if is_on_count(a, count, ticks_per_beat) {
     is_on_count(b, count, ticks_per_beat) == (a == b)
+  }
+}
+
+// The ticks on which a run of moves makes a sound that can carry an accent.
+spec fn Grid.strikes_in(self, run: [Int]) -> [Int] {
+  last = run.last() else return []
+  before = run[..run.size - 1]
+  move = @moves.get(last) else return []
+  @strikes_in(before) + move.strikes.map(delay => @ticks_in(before) + delay)
+}
+
+// No accent slips between two steps.
+proof fn every_accent_is_heard(grid: Grid, run: [Int], accent: Int) {
+  require grid.is_opening(run), grid.accents.has(accent), 0 <= accent < grid.ticks_in(run)
+  claim grid.strikes_in(run).has(accent)
+
+  before = run[..run.size - 1]
+  if accent < grid.ticks_in(before) { every_accent_is_heard(grid, before, accent) }
+}
+
+proof fn strikes_are_inside(move: Move, ticks_per_beat: Int) {
+  require move.measures(move.step, ticks_per_beat)
+  claim every delay in move.strikes { 0 <= delay < move.ticks } by {
+    prove move.strikes.has(delay)
+    sounds_are_inside(move.step, move.ticks, delay)
+  }
+}
+
+proof fn sounds_are_inside(step: Step, ticks: Int, delay: Int) {
+  require ticks >= 1
+  claim if is_loud_after(step, ticks, delay) { 0 <= delay < ticks }
+}
+
+proof fn strikes_are_loud(grid: Grid, run: [Int], tick: Int) {
+  require every move in grid.moves { move.measures(move.step, grid.ticks_per_beat) }
+  claim grid.strikes_in(run).has(tick) == grid.is_loud_on(run, tick)
+
+  if run.last() is some(last) and grid.moves.get(last) is some(move) {
+    before = run[..run.size - 1]
+    delay = tick - grid.ticks_in(before)
+    strikes_are_loud(grid, before, tick)
+    sounds_are_inside(move.step, move.ticks, delay)
+    prove move.strikes.has(delay) == is_loud_after(move.step, move.ticks, delay)
+  }
+}
+
+proof fn strikes_come_before_the_end(grid: Grid, run: [Int]) {
+  require every move in grid.moves {
+    every delay in move.strikes { 0 <= delay < move.ticks }
+  }
+
+  claim every tick in grid.strikes_in(run) { tick < grid.ticks_in(run) }
+
+  if run.size > 0 { strikes_come_before_the_end(grid, run[..run.size - 1]) }
+}
+
+proof fn heard_runs_are_allowed(grid: Grid, run: [Int]) {
+  require every move in grid.moves {
+    every delay in move.strikes { 0 <= delay < move.ticks }
+  }
+
+  require every index in run { 0 <= index < grid.moves.size }, grid.ticks_in(run) <= grid.length
+  require every tick in grid.accents {
+    tick >= grid.ticks_in(run) or grid.strikes_in(run).has(tick)
+  }
+
+  claim grid.is_opening(run)
+
+  if run.size > 0 {
+    before = run[..run.size - 1]
+    strikes_come_before_the_end(grid, before)
+    heard_runs_are_allowed(grid, before)
   }
 }
