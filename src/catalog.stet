@@ -266,6 +266,11 @@ pub fn Catalog.wander(self, ending: Ending, edit rng: Rng) -> Phrase {
 
 pub data Numbered { number: Nat, phrase: Phrase }
 
+// Whether the number is that of the phrase beside it.
+pub spec fn Numbered.is_true_to(self, grid: Grid) -> Bool {
+  grid.is_phrase(@phrase) and number_of(grid, @phrase) == @number.value()
+}
+
 pub data NoSuchPhrase { number: Nat, count: Nat }
 
 pub NoSuchPhrase is Shown {
@@ -276,6 +281,9 @@ pub NoSuchPhrase is Shown {
 }
 
 pub fn Catalog.look_up(self, number: Nat) -> Numbered {
+  claim succeeds == is_counted(@grid, number.value(), none)
+  claim if succeeds { result.number == number and result.is_true_to(@grid) }
+
   phrase = @phrase(number) else fail NoSuchPhrase { number, count: @count() }
   Numbered { number, phrase }
 }

@@ -98,8 +98,7 @@ fn draw_varied(catalog: Catalog, ending: Ending?, edit rng: Rng) -> Nat {
 }
 
 fn counted_phrase(catalog: Catalog, number: Nat) -> Numbered {
-  claim catalog.grid.is_phrase(result.phrase)
-    and number_of(catalog.grid, result.phrase) == number.value()
+  claim result.number == number and result.is_true_to(catalog.grid)
 
   Numbered { number, phrase: catalog.phrase(number) else panic("the number is within the count") }
 }
@@ -133,6 +132,7 @@ fn choose(
   }
 
   claim every dealt in result.repeats { is_wanted(grid, ending, dealt.phrase) }
+  claim every dealt in result.fresh + result.repeats { dealt.is_true_to(grid) }
   claim result.fresh.size + result.repeats.size <= wanted
   claim every run: Phrase {
     if result.fresh.size < wanted and is_wanted(grid, ending, run) {
@@ -149,6 +149,7 @@ fn choose(
   while fresh.size < wanted and Nat.from_u64(u64(taken.size)).compare(count) < 0 {
     invariant taken.has_all(practiced)
     invariant every number in taken { is_counted(grid, number.value(), ending) }
+    invariant every dealt in fresh { dealt.is_true_to(grid) }
     invariant every dealt in fresh {
       is_wanted(grid, ending, dealt.phrase) and not practice.includes(grid, dealt.phrase)
     }
@@ -213,6 +214,9 @@ pub fn deal(
   claim every dealt in result.fresh + result.repeats {
     is_wanted(grid, ending, dealt.phrase) and practice.includes(grid, dealt.phrase)
   }
+
+  // Each comes with its own number.
+  claim every dealt in result.fresh + result.repeats { dealt.is_true_to(grid) }
 
   // She gets nothing that she has practiced, and no short hand, while a fresh phrase remains.
   claim every dealt in result.fresh { not (old practice).includes(grid, dealt.phrase) }

@@ -1,5 +1,6 @@
 // Works out when each step of a phrase comes, and which foot does it.
 import ./beats { Natural }
+import ./catalog { every_phrase_is_counted, is_counted, number_of }
 import ./grid { Grid }
 
 pub type Foot = right | left
@@ -34,6 +35,13 @@ pub fn dance(grid: Grid, phrase: [Int], lead: Foot) -> Footwork {
   }
 
   claim result.free_at_end != standing_after(grid, phrase, lead)
+
+  // A phrase is numbered among the loops just when it leaves her starting foot free.
+  claim if grid.is_phrase(phrase) {
+    (result.free_at_end == lead) == is_counted(grid, number_of(grid, phrase), :loops)
+  } by {
+    every_phrase_is_counted(grid, phrase)
+  }
 
   var placements = List<Placement>(), start: Natural = 0, free = lead
   for at, index in phrase {

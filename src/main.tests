@@ -134,6 +134,23 @@ test "deal gives the last fresh phrase, and only then an old one" with scenarios
   })
 }
 
+test "the number of a dealt phrase shows it, and takes it back" with scenarios {
+  music = "--beats 1 --bars 2 --accents 2:1 --lead left"
+  ending = each("", "--ending loops", "--ending switches")
+  with_tool(() => {
+    write_file("steps.txt", "{mixed_steps}\nStamp | 1 | stamp | shift")
+    charts = run_command("deal -n 3 {music} {ending}").stdout.split_text("\n\n")
+    expect charts.size == 4
+    for chart in charts[..3] {
+      number = chart.words().list()[1]
+      expect run_command("show {number} {music}") == printed(chart)
+      expect run_command("unmark {number} {music}").stdout.starts_with("Phrase {number} is fresh")
+    }
+
+    expect read_file("practiced.json") == `{"phrases":[]}` + "\n"
+  })
+}
+
 // Only one phrase fills half a beat, so what's dealt doesn't depend on chance.
 table Writer | arguments: Str {
   deal       | "deal --beats 1/2"

@@ -44,6 +44,9 @@ fn sounds(grid: Grid, move: Move, start: Int) -> Text {
 
 // A phrase written out to dance from.
 pub fn chart(catalog: Catalog, numbered: Numbered, lead: Foot) -> Text {
+  // No command can write out a phrase under another's number.
+  proved require numbered.is_true_to(catalog.grid)
+
   grid = catalog.grid
   footwork = dance(grid, numbered.phrase, lead)
   var rows: List<List<Text>> = [["bar", "count", "foot", "step", "sounds"]], last_bar = 0
@@ -96,6 +99,8 @@ pub fn most_needed(ranking: [Dependence], total: Nat) -> Text {
 }
 
 pub fn dealt(catalog: Catalog, hand: Hand, lead: Foot) -> Text {
+  proved require every numbered in hand.fresh + hand.repeats { numbered.is_true_to(catalog.grid) }
+
   var parts = hand.fresh.map(numbered => chart(catalog, numbered, lead))
   parts.push(
     if hand.repeats.is_empty() {
