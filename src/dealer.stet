@@ -117,6 +117,13 @@ proof fn all_are_taken(grid: Grid, ending: Ending?, taken: Set<Nat>, wanted: Int
   pigeonhole_in_range(taken.keys(), number => number.value(), low, low + phrase_count(grid, ending))
 }
 
+proof fn numbers_tell_phrases_apart(grid: Grid, hand: [Numbered]) {
+  require hand.all_distinct(dealt => dealt.number), every dealt in hand { dealt.is_true_to(grid) }
+  claim hand.all_distinct(dealt => dealt.phrase)
+
+  prove every a: Nat, b: Nat { (a == b) == (a.value() == b.value()) } by { a.equals_by_value(b) }
+}
+
 // Chooses this many different phrases, or all that there are.
 fn choose(
   catalog: Catalog,
@@ -133,7 +140,8 @@ fn choose(
 
   claim every dealt in result.repeats { is_wanted(grid, ending, dealt.phrase) }
   claim every dealt in result.fresh + result.repeats { dealt.is_true_to(grid) }
-  claim result.fresh.size + result.repeats.size <= wanted
+  claim result.fresh.size + result.repeats.size == min(wanted, phrase_count(grid, ending))
+  claim (result.fresh + result.repeats).all_distinct(dealt => dealt.phrase)
   claim every run: Phrase {
     if result.fresh.size < wanted and is_wanted(grid, ending, run) {
       practice.includes(grid, run) or any dealt in result.fresh { dealt.phrase == run }
@@ -147,7 +155,9 @@ fn choose(
   // even, and need only about as many tries as the record has phrases.
   var taken = copy practiced, fresh = List<Numbered>(), missed = false
   while fresh.size < wanted and Nat.from_u64(u64(taken.size)).compare(count) < 0 {
-    invariant taken.has_all(practiced)
+    invariant taken.has_all(practiced) and taken.size == practiced.size + fresh.size
+    invariant fresh.all_distinct(dealt => dealt.number)
+      and every dealt in fresh { taken.has(dealt.number) and not practiced.has(dealt.number) }
     invariant every number in taken { is_counted(grid, number.value(), ending) }
     invariant every dealt in fresh { dealt.is_true_to(grid) }
     invariant every dealt in fresh {
@@ -188,6 +198,8 @@ fn choose(
 
   repeats =
     practiced.keys().first_items(wanted - fresh.size).map(number => counted_phrase(catalog, number))
+  prove (fresh + repeats).all_distinct(dealt => dealt.number)
+  proof numbers_tell_phrases_apart(grid, fresh + repeats)
   Hand { fresh, repeats, fresh_left: count_left(count, taken) }
 }
 
@@ -214,6 +226,10 @@ pub fn deal(
   claim every dealt in result.fresh + result.repeats {
     is_wanted(grid, ending, dealt.phrase) and practice.includes(grid, dealt.phrase)
   }
+
+  // She gets just as many as she asked for, or all that there are, and none of them twice.
+  claim result.fresh.size + result.repeats.size == min(wanted, phrase_count(grid, ending))
+  claim (result.fresh + result.repeats).all_distinct(dealt => dealt.phrase)
 
   // Each comes with its own number.
   claim every dealt in result.fresh + result.repeats { dealt.is_true_to(grid) }
