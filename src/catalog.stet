@@ -1,7 +1,7 @@
 // Counts and numbers the phrases that fit a grid, without listing them. There are far too many for
 // that, but the ways to finish a phrase depend only on the tick that it has reached and on which
 // foot is free.
-part proofs/catalog
+part proofs/catalog, proofs/listing
 
 import big { Nat }
 import random { Rng }
@@ -62,6 +62,37 @@ pub proof fn no_two_phrases_share_a_number(grid: Grid, a: [Int], b: [Int]) {
   every_phrase_is_counted(grid, a)
   every_phrase_is_counted(grid, b)
   same_block_same_moves(grid, a, b, 0, ending_by_shifts(grid, a))
+}
+
+// Every phrase with this ending. It's far too long a list to build, but it lets a claim say plainly
+// what a count is a count of.
+pub spec fn all_phrases(grid: Grid, ending: Ending?) -> [[Int]] {
+  if ending is some(chosen) {
+    completions(grid, [], chosen)
+  } else {
+    completions(grid, [], :loops) + completions(grid, [], :switches)
+  }
+}
+
+// The list has only phrases, and has them in the order of their numbers, so none is there twice.
+pub proof fn phrases_are_listed_by_number(grid: Grid, ending: Ending?) {
+  claim all_phrases(grid, ending).size == phrase_count(grid, ending)
+  claim every at, phrase in all_phrases(grid, ending) {
+    grid.is_phrase(phrase) and number_of(grid, phrase) == lowest_number(grid, ending) + at
+  }
+
+  completions_fill_their_block(grid, [], :loops)
+  completions_fill_their_block(grid, [], :switches)
+}
+
+pub proof fn every_phrase_is_listed(grid: Grid, ending: Ending?, phrase: [Int]) {
+  require grid.is_phrase(phrase), ending is none or ending == ending_by_shifts(grid, phrase)
+  claim all_phrases(grid, ending).has(phrase)
+
+  every_phrase_is_counted(grid, phrase)
+  phrases_are_listed_by_number(grid, ending)
+  listed = all_phrases(grid, ending)[number_of(grid, phrase) - lowest_number(grid, ending)]
+  no_two_phrases_share_a_number(grid, listed, phrase)
 }
 
 // How many ways there are to dance from some tick to the end.

@@ -1,0 +1,74 @@
+// Lists the phrases that `ways` counts, a block at a time.
+part of catalog
+
+// The phrases that begin with an opening, and those whose next move comes before a position.
+spec fn completions(grid: Grid, opening: [Int], ending: Ending) -> [[Int]] {
+  decreases (grid.length - grid.ticks_in(opening), grid.moves.size + 1)
+
+  if grid.ticks_in(opening) >= grid.length {
+    is_whole = grid.ticks_in(opening) == grid.length and ending_by_shifts(grid, opening) == ending
+    return if is_whole { [opening] } else { [] }
+  }
+
+  earlier_completions(grid, grid.moves.size, opening, ending)
+}
+
+spec fn earlier_completions(grid: Grid, position: Int, opening: [Int], ending: Ending) -> [[Int]] {
+  decreases (grid.length - grid.ticks_in(opening), position)
+
+  if not (1 <= position <= grid.moves.size) or grid.ticks_in(opening) >= grid.length { return [] }
+  earlier = earlier_completions(grid, position - 1, opening, ending)
+  if not grid.allows(grid.moves[position - 1], grid.ticks_in(opening)) { return earlier }
+  earlier + completions(grid, opening + [position - 1], ending)
+}
+
+// Whether these are phrases with this ending, numbered in a row after `start` others.
+spec fn are_in_a_row(grid: Grid, phrases: [[Int]], start: Int, ending: Ending) -> Bool {
+  opaque
+  every at, phrase in phrases {
+    grid.is_phrase(phrase)
+      and ending_by_shifts(grid, phrase) == ending
+      and block_start(grid, phrase, ending) == start + at
+  }
+}
+
+proof fn rows_join(grid: Grid, a: [[Int]], b: [[Int]], start: Int, ending: Ending) {
+  require are_in_a_row(grid, a, start, ending), are_in_a_row(grid, b, start + a.size, ending)
+  claim are_in_a_row(grid, a + b, start, ending)
+}
+
+proof fn completions_fill_their_block(grid: Grid, opening: [Int], ending: Ending) {
+  require grid.is_opening(opening)
+  decreases (grid.length - grid.ticks_in(opening), grid.moves.size + 1)
+
+  spec listed = completions(grid, opening, ending)
+  claim listed.size == ways(grid, grid.ticks_in(opening), still_needed(grid, opening, ending))
+  claim are_in_a_row(grid, listed, block_start(grid, opening, ending), ending)
+
+  if grid.ticks_in(opening) < grid.length {
+    earlier_completions_come_first(grid, grid.moves.size, opening, ending)
+  }
+}
+
+proof fn earlier_completions_come_first(grid: Grid, position: Int, opening: [Int], ending: Ending) {
+  require grid.is_opening(opening), grid.ticks_in(opening) < grid.length
+  require 0 <= position <= grid.moves.size
+  decreases (grid.length - grid.ticks_in(opening), position)
+
+  spec listed = earlier_completions(grid, position, opening, ending)
+  spec start = block_start(grid, opening, ending)
+  claim listed.size
+    == earlier_ways(grid, position, grid.ticks_in(opening), still_needed(grid, opening, ending))
+  claim are_in_a_row(grid, listed, start, ending)
+
+  if position > 0 {
+    index = position - 1
+    earlier_completions_come_first(grid, index, opening, ending)
+    one_more_move(grid, opening, index, ending)
+    if grid.allows(grid.moves[index], grid.ticks_in(opening)) {
+      completions_fill_their_block(grid, opening + [index], ending)
+      earlier = earlier_completions(grid, index, opening, ending)
+      rows_join(grid, earlier, completions(grid, opening + [index], ending), start, ending)
+    }
+  }
+}
