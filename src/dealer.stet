@@ -1,19 +1,26 @@
 // Chooses the phrases to practice.
+part proofs/dealer
+
 import big { Nat }
 import random { Rng }
 import ./beats { Natural }
 import ./catalog {
-  Catalog, Ending, Numbered, every_phrase_is_counted, is_counted, lowest_number,
-  no_two_phrases_share_a_number, number_of, phrase_count,
+  Catalog, Ending, Numbered, all_phrases, every_phrase_is_counted, is_counted, lowest_number,
+  no_two_phrases_share_a_number, number_of, phrase_count, phrases_are_listed_by_number,
 }
 import ./grid { Grid, Phrase }
 import ./practice { Practice, spell, spells }
 
-spec fn has_distinct_keys(grid: Grid) -> Bool { grid.moves.all_distinct(move => move.step.key) }
+pub spec fn has_distinct_keys(grid: Grid) -> Bool { grid.moves.all_distinct(move => move.step.key) }
 
 // Whether this is one of the phrases that she has asked for.
 spec fn is_wanted(grid: Grid, ending: Ending?, run: [Int]) -> Bool {
   grid.is_phrase(run) and is_counted(grid, number_of(grid, run), ending)
+}
+
+pub spec fn fresh_count(grid: Grid, ending: Ending?, practice: Practice) -> Int {
+  opaque
+  all_phrases(grid, ending).count(phrase => not practice.includes(grid, phrase))
 }
 
 // The moves that a spelling names, or none if one of them is no longer in her list.
@@ -46,8 +53,18 @@ pub fn practiced_numbers(catalog: Catalog, ending: Ending?, practice: Practice) 
     }
   }
 
+  claim if has_distinct_keys(grid) {
+    result.size == phrase_count(grid, ending) - fresh_count(grid, ending, practice)
+  }
+
   var numbers = Set<Nat>()
   for at, spelling in practice.phrases {
+    invariant every number in numbers {
+      any run: Phrase {
+        grid.is_phrase(run) and number_of(grid, run) == number.value()
+      }
+    }
+
     invariant every run: Phrase {
       if has_distinct_keys(grid) and is_wanted(grid, ending, run) {
         has_number(numbers, number_of(grid, run))
@@ -67,6 +84,7 @@ pub fn practiced_numbers(catalog: Catalog, ending: Ending?, practice: Practice) 
     if ending is none or ending == catalog.ending_of(phrase) { numbers.add(number) }
   }
 
+  proof if has_distinct_keys(grid) { the_rest_are_fresh(grid, ending, practice, numbers) }
   numbers
 }
 
@@ -106,24 +124,6 @@ fn counted_phrase(catalog: Catalog, number: Nat) -> Numbered {
 // `repeats` are the phrases that she has left alone the longest, for when the fresh ones run out.
 pub data Hand { fresh: List<Numbered>, repeats: List<Numbered>, fresh_left: Nat }
 
-proof fn all_are_taken(grid: Grid, ending: Ending?, taken: Set<Nat>, wanted: Int) {
-  require taken.size >= phrase_count(grid, ending), is_counted(grid, wanted, ending)
-  require every number in taken { is_counted(grid, number.value(), ending) }
-  claim has_number(taken, wanted)
-
-  prove every a: Nat, b: Nat { (a == b) == (a.value() == b.value()) } by { a.equals_by_value(b) }
-
-  low = lowest_number(grid, ending)
-  pigeonhole_in_range(taken.keys(), number => number.value(), low, low + phrase_count(grid, ending))
-}
-
-proof fn numbers_tell_phrases_apart(grid: Grid, hand: [Numbered]) {
-  require hand.all_distinct(dealt => dealt.number), every dealt in hand { dealt.is_true_to(grid) }
-  claim hand.all_distinct(dealt => dealt.phrase)
-
-  prove every a: Nat, b: Nat { (a == b) == (a.value() == b.value()) } by { a.equals_by_value(b) }
-}
-
 // Chooses this many different phrases, or all that there are.
 fn choose(
   catalog: Catalog,
@@ -138,6 +138,8 @@ fn choose(
     is_wanted(grid, ending, dealt.phrase) and not practice.includes(grid, dealt.phrase)
   }
 
+  claim result.fresh.size == min(wanted, fresh_count(grid, ending, practice))
+  claim result.fresh_left.value() == fresh_count(grid, ending, practice) - result.fresh.size
   claim every dealt in result.repeats { is_wanted(grid, ending, dealt.phrase) }
   claim every dealt in result.fresh + result.repeats { dealt.is_true_to(grid) }
   claim result.fresh.size + result.repeats.size == min(wanted, phrase_count(grid, ending))
@@ -208,6 +210,9 @@ fn count_left(count: Nat, taken: Set<Nat>) -> Nat {
 }
 
 pub fn count_fresh(catalog: Catalog, ending: Ending?, practice: Practice) -> Nat {
+  proved require has_distinct_keys(catalog.grid)
+  claim result.value() == fresh_count(catalog.grid, ending, practice)
+
   count_left(catalog.count(ending), practiced_numbers(catalog, ending, practice))
 }
 
@@ -241,6 +246,10 @@ pub fn deal(
       if is_wanted(grid, ending, run) { practice.includes(grid, run) }
     }
   }
+
+  // As much of the hand is fresh as can be, and she's told exactly how many fresh ones that leaves.
+  claim result.fresh.size == min(wanted, fresh_count(grid, ending, old practice))
+  claim result.fresh_left.value() == fresh_count(grid, ending, old practice) - result.fresh.size
 
   // Nothing is forgotten, and nothing is recorded that wasn't dealt.
   claim every spelling in (old practice).phrases { practice.phrases.has(spelling) }

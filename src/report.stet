@@ -2,7 +2,7 @@
 import big { Nat }
 import unicode
 import ./catalog { Catalog, Ending, Numbered }
-import ./dealer { Hand, count_fresh, practiced_numbers }
+import ./dealer { Hand, count_fresh, has_distinct_keys, practiced_numbers }
 import ./dependence { Dependence }
 import ./footwork { Foot, dance }
 import ./grid { Grid, Move }
@@ -17,6 +17,8 @@ table heading(ending: Ending?) -> Str {
 fn amount(count: Nat) -> Text { count.decimal().with_commas() }
 
 pub fn counts(catalog: Catalog, only: Ending?, practice: Practice) -> Text {
+  proved require has_distinct_keys(catalog.grid)
+
   endings: List<Ending?> = if only is none { [:loops, :switches, none] } else { [only] }
   var rows: List<List<Text>> = [["", "phrases", "fresh"]]
   for ending in endings {
