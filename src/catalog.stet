@@ -95,6 +95,21 @@ pub proof fn every_phrase_is_listed(grid: Grid, ending: Ending?, phrase: [Int]) 
   no_two_phrases_share_a_number(grid, listed, phrase)
 }
 
+// Counting again without a move counts just the phrases that don't use it.
+pub proof fn dropping_a_move_keeps_the_rest(
+  grid: Grid,
+  without: Grid,
+  dropped: Int,
+  ending: Ending?,
+) {
+  require without.drops(grid, dropped)
+  claim phrase_count(without, ending)
+    == all_phrases(grid, ending).count(phrase => not phrase.has(dropped))
+
+  completions_without(grid, without, dropped, [], :loops)
+  completions_without(grid, without, dropped, [], :switches)
+}
+
 // How many ways there are to dance from some tick to the end.
 data Ways { loops: Nat, switches: Nat }
 

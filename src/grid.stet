@@ -293,6 +293,14 @@ pub fn Grid.new(steps: [Step], music: Music) -> Grid {
   Grid { ticks_per_beat, bar_ticks, length, accents, moves }
 }
 
+// Whether this is the same music as another grid's, with the move at one position left out.
+pub spec fn Grid.drops(self, whole: Grid, dropped: Int) -> Bool {
+  0 <= dropped < whole.moves.size
+    and @moves == whole.moves.without(dropped)
+    and @length == whole.length
+    and @accents == whole.accents
+}
+
 pub fn Move.shifts(self) -> Bool { @step.weight is :shift }
 
 // How long a run of moves lasts.

@@ -3,7 +3,7 @@ import big { Nat }
 import unicode
 import ./catalog { Catalog, Ending, Numbered }
 import ./dealer { Hand, count_fresh, has_distinct_keys, practiced_numbers }
-import ./dependence { Dependence }
+import ./dependence { Dependence, has_most_needed_first, leaders }
 import ./footwork { Foot, dance }
 import ./grid { Grid, Move }
 import ./practice { Practice }
@@ -88,15 +88,17 @@ expect [0, 1, 3333, 9999, 10_000].map(n => percentage(Nat.from_u64(u64(n)), Nat.
   == ["0%", "<0.1%", "33.3%", ">99.9%", "100%"]
 
 pub fn most_needed(ranking: [Dependence], total: Nat) -> Text {
+  proved require has_most_needed_first(ranking)
+
   if total.is_zero() { return "No phrase fits, so none depends on any step.\n" }
-  leaders = ranking.filter(row => row.phrases == ranking[0].phrases).map(row => row.step)
-  tie = if leaders.size > 1 { " (a tie)" } else { "" }
+  names = leaders(ranking).map(row => row.step)
+  tie = if names.size > 1 { " (a tie)" } else { "" }
   var rows: List<List<Text>> = [["step", "phrases", "share"]]
   for row in ranking {
     rows.push([row.step, amount(row.phrases), percentage(row.phrases, total)])
   }
 
-  "The most phrases depend on {leaders.join(" and ")}{tie}.\n"
+  "The most phrases depend on {names.join(" and ")}{tie}.\n"
     + unicode.format_table(rows, [:left, :right, :right])
 }
 

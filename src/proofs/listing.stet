@@ -72,3 +72,51 @@ proof fn earlier_completions_come_first(grid: Grid, position: Int, opening: [Int
     }
   }
 }
+
+proof fn completions_without(
+  grid: Grid,
+  without: Grid,
+  dropped: Int,
+  opening: [Int],
+  ending: Ending,
+) {
+  require without.drops(grid, dropped)
+  decreases (grid.length - grid.ticks_in(opening), grid.moves.size + 1)
+
+  spec left = ways(without, grid.ticks_in(opening), still_needed(grid, opening, ending))
+  claim completions(grid, opening, ending).count(phrase => not phrase.has(dropped))
+    == if opening.has(dropped) { 0 } else { left }
+
+  if grid.ticks_in(opening) < grid.length {
+    earlier_completions_without(grid, without, dropped, grid.moves.size, opening, ending)
+  }
+}
+
+proof fn earlier_completions_without(
+  grid: Grid,
+  without: Grid,
+  dropped: Int,
+  position: Int,
+  opening: [Int],
+  ending: Ending,
+) {
+  require without.drops(grid, dropped)
+  require grid.ticks_in(opening) < grid.length, 0 <= position <= grid.moves.size
+  decreases (grid.length - grid.ticks_in(opening), position)
+
+  spec tick = grid.ticks_in(opening)
+  spec kept = if position > dropped { position - 1 } else { position }
+  spec left = earlier_ways(without, kept, tick, still_needed(grid, opening, ending))
+  claim earlier_completions(grid, position, opening, ending)
+      .count(phrase => not phrase.has(dropped))
+    == if opening.has(dropped) { 0 } else { left }
+
+  if position > 0 {
+    index = position - 1
+    earlier_completions_without(grid, without, dropped, index, opening, ending)
+    one_more_move(grid, opening, index, ending)
+    completions_without(grid, without, dropped, opening + [index], ending)
+    prove index == dropped or without.moves[kept - 1] == grid.moves[index]
+    prove without.allows(grid.moves[index], tick) == grid.allows(grid.moves[index], tick)
+  }
+}
