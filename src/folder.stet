@@ -11,6 +11,8 @@ fn steps_path(folder: Path) -> Path { "{folder}/steps.txt" }
 
 // Writes a list of steps for her to edit. It fails if she has one already.
 pub fn create(folder: Path) {
+  claim never uses files except [io.make_folders, io.save_new]
+
   io.make_folders(folder)
   io.save_new(steps_path(folder), starter_steps)
 }
@@ -30,9 +32,22 @@ fn practice_path(folder: Path) -> Path { "{folder}/practiced.json" }
 
 // Only a missing file means that nothing is practiced. Saving over a damaged one would erase it.
 pub fn read_practice(folder: Path) -> Practice {
+  claim if succeeds {
+    io.read failed io.Error { reason: :missing, .. } or any io.read(_, _) returned saved {
+      json.decode_saved<Practice>(saved) returns found and found == result
+    }
+  }
+
   path = practice_path(folder)
   saved = io.read(path) catch io.Error { reason: :missing, .. } { return Practice() }
   json.decode_saved<Practice>(saved) catch e { fail error.other("{path} can't be read: {e}") }
+}
+
+fn save_practice(folder: Path, practice: Practice) {
+  claim before io.save(_, saved, _) { json.means_as_saved(saved, practice) }
+  claim if succeeds { io.save returned _ }
+
+  io.save(practice_path(folder), "{json.encode(practice)}\n")
 }
 
 // Saves the change whole or not at all, while other runs wait, and returns its result.
@@ -40,6 +55,6 @@ pub fn change_practice<T>(folder: Path, change: fn(edit Practice) -> T) -> T {
   _lock = io.lock("{folder}/")
   var practice = read_practice(folder)
   outcome = change(edit practice)
-  io.save(practice_path(folder), "{json.encode(practice)}\n")
+  save_practice(folder, practice)
   outcome
 }

@@ -11,8 +11,18 @@ import ./dependence
 import ./folder
 import ./footwork { Foot }
 import ./grid { Grid, Music }
-import ./practice { spell }
+import ./practice { Practice, spell }
 import ./report
+
+// No command saves a record that it hasn't read, or that lacks a phrase which she didn't unmark.
+claim before folder.save_practice(_, now) {
+  last folder.read_practice returned was and every spelling in was.phrases {
+    now.phrases.has(spelling) or Practice.forget(_, spelling) called
+  }
+}
+
+claim never uses Practice.forget except [unmark]
+claim never uses files except [files.read, io.lock, folder.create, folder.save_practice]
 
 // Counts the tap phrases that fill your bars exactly, and deals fresh ones to practice.
 data Options {
@@ -79,6 +89,17 @@ fn load_catalog(home: Path, options: Options) -> Catalog {
 }
 
 fn deal(home: Path, options: Options, wanted: Positive) -> Text {
+  // A hand is only shown once it's saved, and what it calls fresh wasn't in her file.
+  claim before report.dealt(source, shown, _) {
+    last folder.save_practice(_, saved) returned _
+      and every dealt in shown.fresh + shown.repeats { saved.includes(source.grid, dealt.phrase) }
+  }
+
+  claim before report.dealt(source, shown, _) {
+    last folder.read_practice returned was
+      and every dealt in shown.fresh { not was.includes(source.grid, dealt.phrase) }
+  }
+
   catalog = load_catalog(home, options)
   if catalog.count(options.ending).is_zero() {
     fail error.other("no phrase fits. Try fewer accents, another ending or more steps")

@@ -179,9 +179,46 @@ test "a damaged record is reported, and left as it is" with scenarios {
   damaged = each("", `{}`, `{"phrases":[["step"`, `{"phrases":[],"newer":1}`)
   with_tool(() => {
     write_file("practiced.json", damaged)
-    outcome = run_command(each("mark 1", "deal", "count"))
+    outcome = run_command(each("mark 1", "unmark 1", "deal", "count", "list"))
     expect outcome.exit_code == 1 and outcome.stderr.contains("can't be read")
     expect read_file("practiced.json") == damaged
+  })
+}
+
+test "a record that can't be opened isn't taken for an empty one" with scenarios {
+  with_tool(() => {
+    write_file("practiced.json/stray", "")
+    outcome = run_command(each("mark 1", "unmark 1", "deal", "count", "list"))
+    expect outcome == refused("\"./practiced.json\": it's a folder")
+  })
+}
+
+test "looking at phrases doesn't make them practiced" with scenarios {
+  with_tool(() => {
+    expect run_command(each("show 1", "list", "count", "depends")).exit_code == 0
+    expect read_file("practiced.json") is none
+  })
+}
+
+test "each folder has its own record" with scenarios {
+  with_tool(() => {
+    write_file("waltz/steps.txt", "stamp | 1 | stamp | shift")
+    expect run_command("mark 1 --beats 1").exit_code == 0
+    for beats in 1..=2 {
+      expect run_command("deal --beats {beats} --folder waltz").exit_code == 0
+    }
+
+    expect read_file("practiced.json") == `{"phrases":[["step","step"]]}` + "\n"
+    expect read_file("waltz/practiced.json") == `{"phrases":[["stamp"],["stamp","stamp"]]}` + "\n"
+  })
+}
+
+test "a deal whose output is lost stays practiced" with scenarios {
+  with_tool(() => {
+    process = start_command("deal --beats 1/2")
+    process.close_output()
+    expect process.wait_for_exit(1m) == 141
+    expect read_file("practiced.json") == `{"phrases":[["step"]]}` + "\n"
   })
 }
 

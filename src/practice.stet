@@ -35,6 +35,8 @@ pub fn Practice.record(edit self, danced: [Spelling]) {
     @phrases.has(phrase) == ((old @phrases).has(phrase) or danced.has(phrase))
   }
 
+  claim @phrases == (old @phrases).filter(phrase => not danced.has(phrase)) + danced
+
   again = Set.of(danced)
   @phrases.retain(phrase => not again.has(phrase))
   @phrases.extend(danced)
@@ -42,6 +44,7 @@ pub fn Practice.record(edit self, danced: [Spelling]) {
 
 // Returns whether the phrase was practiced.
 pub fn Practice.forget(edit self, skipped: Spelling) -> Bool {
+  claim result == (old @phrases).has(skipped)
   claim every phrase: Spelling {
     @phrases.has(phrase) == ((old @phrases).has(phrase) and phrase != skipped)
   }
