@@ -218,6 +218,7 @@ fn ticks_of_accent(
 
   place = place_in_bar(accent, music, ticks_per_beat, bar_ticks)
   if accent.bar is some(bar) { return [(bar - 1) * bar_ticks + place] }
+  if music.bars > Size.max_items() { fail GridError.too_many_ticks }
   ticks = List.filled_by(music.bars, earlier_bars => earlier_bars * bar_ticks + place)
   prove every tick: Int {
     if falls_on(accent, tick, music.bars, ticks_per_beat, bar_ticks) {
