@@ -3,6 +3,7 @@ import server/scenarios {
   CommandResult, check_all_or_nothing, check_concurrent, read_file, run_command, start_command,
   write_file,
 }
+import ./model { Meter, Stress, World, varied_steps }
 import ./samples { mixed_steps }
 
 fn with_tool(scene: fn()) {
@@ -148,6 +149,92 @@ test "the number of a dealt phrase shows it, and takes it back" with scenarios {
     }
 
     expect read_file("practiced.json") == `{"phrases":[]}` + "\n"
+  })
+}
+
+fn run_in(world: World, command: Str) -> CommandResult {
+  write_file("steps.txt", world.step_list())
+  accents = if world.stress is :free { "" } else { "--accents {world.stress.text}" }
+  run_command("{command} --beats {world.meter.beats} --bars {world.meter.bars} {accents}")
+}
+
+fn unpadded_lines(outcome: CommandResult) -> List<Text> {
+  outcome.stdout.lines().map(line => line.words().list().join(" "))
+}
+
+fn numbered_phrases(world: World) -> List<List<Int>> {
+  world.phrases(same_foot: true) + world.phrases(same_foot: false)
+}
+
+test "each chart has the model's counts, feet and accents" with scenarios {
+  world = World { choices: varied_steps, meter: each(Meter.all), stress: each(Stress.all) }
+  loop_count = world.phrases(same_foot: true).size
+  phrases = numbered_phrases(world)
+  expect not phrases.is_empty()
+  with_tool(() => {
+    for index, phrase in phrases {
+      (lead, other) = if index % 2 == 0 { ("left", "right") } else { ("right", "left") }
+      lines = unpadded_lines(run_in(world, "show {index + 1} --lead {lead}"))
+      expect lines[0]
+        == if index < loop_count {
+          "Phrase {index + 1} leaves the {lead} foot free, so it loops."
+        } else {
+          "Phrase {index + 1} leaves the {other} foot free, so it repeats on the other side."
+        }
+
+      expect lines[2..] == world.chart_rows(phrase, leads_left: lead == "left")
+    }
+  })
+}
+
+type SmallNumber = Int where 1 <= it <= 6
+type Action = deal(SmallNumber) | mark(SmallNumber) | unmark(SmallNumber)
+data Turn { stress: Stress, action: Action }
+
+fn dealt_numbers(outcome: CommandResult) -> List<Int> {
+  outcome.stdout.lines().filter_map(line => (try line.strip_prefix("Phrase ")).cut(' ').0.to_int())
+}
+
+test "the record follows a plain list as the accents change" (meter: Meter, turns: [Turn; 8])
+    with scenarios {
+  with_tool(() => {
+    var danced = List<List<Int>>()
+    for turn in turns {
+      world = World { choices: varied_steps, meter, stress: turn.stress }
+      phrases = numbered_phrases(world)
+      match turn.action {
+        :deal(wanted) => {
+          stale = danced.filter(phrase => phrases.has(phrase))
+          fresh_size = min(wanted, phrases.size - stale.size)
+          hand = dealt_numbers(run_in(world, "deal -n {wanted}")).map(number => phrases[number - 1])
+          expect not hand[..fresh_size].any(phrase => danced.has(phrase))
+          expect hand[fresh_size..] == stale.first_items(wanted - fresh_size)
+          danced = danced.filter(phrase => not hand.has(phrase)) + hand
+        }
+        :mark(number) | :unmark(number) => {
+          command = if turn.action is :mark(_) { "mark" } else { "unmark" }
+          expect run_in(world, "{command} {number}").exit_code == Int(number > phrases.size)
+          if phrases.get(number - 1) is some(chosen) {
+            danced.retain(phrase => phrase != chosen)
+            if turn.action is :mark(_) { danced.push(chosen) }
+          }
+        }
+      }
+
+      is_fresh = phrases.map(phrase => not danced.has(phrase))
+      rows = unpadded_lines(run_in(world, "list -n {phrases.size}"))
+      expect rows[1..].map(row => row.contains(" yes ")) == is_fresh
+      expect unpadded_lines(run_in(world, "count")).last()
+        == "in all {phrases.size} {is_fresh.count(fresh => fresh)}"
+    }
+  })
+}
+
+test "show, mark and unmark take any number, whatever the ending" with scenarios {
+  with_tool(() => {
+    command = "{each("show", "mark", "unmark")} 2 --beats 1"
+    narrowed = run_command("{command} --ending switches")
+    expect narrowed.exit_code == 0 and narrowed == run_command(command)
   })
 }
 

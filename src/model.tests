@@ -97,3 +97,73 @@ pub fn World.phrases(self, same_foot: Bool) -> List<List<Int>> {
     (danced.count(step => step.shifts) % 2 == 0) == same_foot and @meets_accents(danced)
   })
 }
+
+fn count_text(time_in_bar: Int) -> Text {
+  (beat, past) = (time_in_bar / 36 + 1, time_in_bar % 36)
+  match past {
+    0 => "{beat}"
+    18 => "{beat}&"
+    else => "{beat}+{past / past.gcd(36)}/{36 / past.gcd(36)}"
+  }
+}
+
+fn World.is_accented(self, time: Int) -> Bool {
+  @stress.each_bar.has(time % @meter.bar_time) or @stress.first_bar.has(time)
+}
+
+// The rows that she should be given to dance a phrase from, with one space between words.
+pub fn World.chart_rows(self, phrase: [Int], leads_left: Bool) -> List<Text> {
+  var rows = List<Text>(), bars_begun = Set<Int>(), now = 0, stands_on_left = not leads_left
+  for index in phrase {
+    step = @steps()[index]
+    bar = now / @meter.bar_time + 1
+    foot = if step.is_standing == stands_on_left { "left" } else { "right" }
+    var row = if bars_begun.add(bar) { "{bar} " } else { "" }
+    row.add("{count_text(now % @meter.bar_time)} {foot} s{index}")
+    for mark in step.marks() {
+      row.add(if @is_accented(now) { " >{mark.text}" } else { " {mark.text}" })
+      now += step.length.time / step.marks().size
+    }
+
+    rows.push(row)
+    if step.shifts { stands_on_left = not stands_on_left }
+  }
+
+  rows
+}
+
+// A generated world may have no phrases. These steps have some for every meter and stress.
+pub const varied_steps: [PlainStep?; 4] = [
+  PlainStep {
+    length: :third,
+    first: :loud,
+    second: none,
+    third: none,
+    shifts: false,
+    is_standing: true,
+  },
+  PlainStep {
+    length: :half,
+    first: :loud,
+    second: :soft,
+    third: :loud,
+    shifts: true,
+    is_standing: false,
+  },
+  PlainStep {
+    length: :two_thirds,
+    first: :soft,
+    second: :loud,
+    third: none,
+    shifts: true,
+    is_standing: true,
+  },
+  PlainStep {
+    length: :whole,
+    first: :loud,
+    second: :silent,
+    third: :loud,
+    shifts: false,
+    is_standing: false,
+  },
+]

@@ -27,3 +27,15 @@ printf 'step | 1/4 | step | shift\ndig | 1/4 | dig | stay\n' > steps.txt
 [ "$(grep '^Phrase' dealt | sort -u | wc -l)" -eq 65536 ]
 "$PROGRAM" deal > dealt
 grep -q '^No fresh phrases are left' dealt
+
+# A number is taken back however long it is. This one has over 5,000 digits.
+"$PROGRAM" deal --bars 1100 > dealt
+number=$(awk 'NR == 1 { print $2 }' dealt)
+[ "${#number}" -gt 5000 ]
+"$PROGRAM" unmark "$number" --bars 1100 > unmarked
+grep -qF "Phrase $number is fresh" unmarked
+
+# Eight deals at once share out the 256 phrases of two beats, and none is dealt twice.
+for dancer in 1 2 3 4 5 6 7 8; do "$PROGRAM" deal -n 32 --beats 2 > "hand$dancer" & done
+wait
+[ "$(cat hand? | grep '^Phrase' | sort -u | wc -l)" -eq 256 ]
