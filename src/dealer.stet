@@ -59,12 +59,6 @@ pub fn practiced_numbers(catalog: Catalog, ending: Ending?, practice: Practice) 
 
   var numbers = Set<Nat>()
   for at, spelling in practice.phrases {
-    invariant every number in numbers {
-      any run: Phrase {
-        grid.is_phrase(run) and number_of(grid, run) == number.value()
-      }
-    }
-
     invariant every run: Phrase {
       if has_distinct_keys(grid) and is_wanted(grid, ending, run) {
         has_number(numbers, number_of(grid, run))

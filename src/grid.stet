@@ -120,10 +120,6 @@ fn measure(step: Step, ticks_per_beat: Positive) -> Move {
       }
     }
 
-    prove every delay: Int {
-      (delay * step.slots.size == index * ticks) == (delay == index * (ticks / step.slots.size))
-    }
-
     if slot is :sound(_) { strikes.push(index * (ticks / step.slots.size)) }
   }
 
@@ -183,16 +179,6 @@ fn place_in_bar(
   claim if fails :accent_outside(refused) { refused == accent and is_outside(accent, music) }
 
   place = i128(accent.count.beat - 1) * ticks_per_beat + to_ticks(accent.count.past, ticks_per_beat)
-  spec past = accent.count.past
-  proof compares_alike(
-    place,
-    (accent.count.beat - 1) * past.denominator + past.numerator,
-    past.denominator,
-    bar_ticks,
-    music.bar.numerator,
-    music.bar.denominator,
-    ticks_per_beat,
-  )
   if place >= bar_ticks or (accent.bar else 1) > music.bars {
     fail GridError.accent_outside(accent)
   }
@@ -365,7 +351,6 @@ pub proof fn every_accent_has_a_sound(
       and grid.is_loud_on(phrase, (bar - 1) * grid.bar_ticks + place)
   }
 
-  prove has_place(accent, music, grid.ticks_per_beat, grid.bar_ticks)
   prove 1 <= bar <= music.bars
   prove every place in 0..grid.bar_ticks {
     if is_on_count(place, accent.count, grid.ticks_per_beat) {
@@ -373,8 +358,6 @@ pub proof fn every_accent_has_a_sound(
     }
   } by {
     tick = (bar - 1) * grid.bar_ticks + place
-    prove falls_on(accent, tick, music.bars, grid.ticks_per_beat, grid.bar_ticks)
-    prove 0 <= tick < grid.length
     every_accent_is_heard(grid, phrase, tick)
     strikes_are_loud(grid, phrase, tick)
   }
@@ -395,14 +378,11 @@ pub proof fn whatever_fits_is_a_phrase(grid: Grid, steps: [Step], music: Music, 
   claim grid.is_phrase(run)
 
   prove every tick in grid.accents { grid.strikes_in(run).has(tick) } by {
-    prove grid.accents.has(tick)
     strikes_are_loud(grid, run, tick)
   }
 
   prove every move in grid.moves {
     every delay in move.strikes { 0 <= delay < move.ticks }
-  } by {
-    strikes_are_inside(move, grid.ticks_per_beat)
   }
 
   heard_runs_are_allowed(grid, run)

@@ -21,26 +21,7 @@ proof fn slots_are_whole(step: Step, ticks: Int, ticks_per_beat: Int) {
       and is_exact(ticks, step.length, ticks_per_beat) {
     unit = ticks_per_beat / (step.length.denominator * step.slots.size)
     prove ticks_per_beat == unit * step.length.denominator * step.slots.size
-    prove ticks == step.length.numerator * unit * step.slots.size
-    divides_its_multiple(step.slots.size, step.length.numerator * unit)
   }
-}
-
-// Two lengths compare the same in ticks as they do as fractions of a beat.
-proof fn compares_alike(
-  a: Int,
-  a_top: Int,
-  a_bottom: Int,
-  b: Int,
-  b_top: Int,
-  b_bottom: Int,
-  ticks_per_beat: Int,
-) {
-  require a_bottom >= 1, b_bottom >= 1, ticks_per_beat >= 1
-  require a * a_bottom == a_top * ticks_per_beat, b * b_bottom == b_top * ticks_per_beat
-  claim (a >= b) == (a_top * b_bottom >= b_top * a_bottom)
-
-  prove (a - b) * (a_bottom * b_bottom) == (a_top * b_bottom - b_top * a_bottom) * ticks_per_beat
 }
 
 proof fn a_count_has_one_place(a: Int, b: Int, count: Count, ticks_per_beat: Int) {
@@ -67,19 +48,6 @@ proof fn every_accent_is_heard(grid: Grid, run: [Int], accent: Int) {
   if accent < grid.ticks_in(before) { every_accent_is_heard(grid, before, accent) }
 }
 
-proof fn strikes_are_inside(move: Move, ticks_per_beat: Int) {
-  require move.measures(move.step, ticks_per_beat)
-  claim every delay in move.strikes { 0 <= delay < move.ticks } by {
-    prove move.strikes.has(delay)
-    sounds_are_inside(move.step, move.ticks, delay)
-  }
-}
-
-proof fn sounds_are_inside(step: Step, ticks: Int, delay: Int) {
-  require ticks >= 1
-  claim if is_loud_after(step, ticks, delay) { 0 <= delay < ticks }
-}
-
 proof fn strikes_are_loud(grid: Grid, run: [Int], tick: Int) {
   require every move in grid.moves { move.measures(move.step, grid.ticks_per_beat) }
   claim grid.strikes_in(run).has(tick) == grid.is_loud_on(run, tick)
@@ -88,7 +56,6 @@ proof fn strikes_are_loud(grid: Grid, run: [Int], tick: Int) {
     before = run[..run.size - 1]
     delay = tick - grid.ticks_in(before)
     strikes_are_loud(grid, before, tick)
-    sounds_are_inside(move.step, move.ticks, delay)
     prove move.strikes.has(delay) == is_loud_after(move.step, move.ticks, delay)
   }
 }

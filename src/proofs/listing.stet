@@ -32,11 +32,6 @@ spec fn are_in_a_row(grid: Grid, phrases: [[Int]], start: Int, ending: Ending) -
   }
 }
 
-proof fn rows_join(grid: Grid, a: [[Int]], b: [[Int]], start: Int, ending: Ending) {
-  require are_in_a_row(grid, a, start, ending), are_in_a_row(grid, b, start + a.size, ending)
-  claim are_in_a_row(grid, a + b, start, ending)
-}
-
 proof fn completions_fill_their_block(grid: Grid, opening: [Int], ending: Ending) {
   require grid.is_opening(opening)
   decreases (grid.length - grid.ticks_in(opening), grid.moves.size + 1)
@@ -65,10 +60,10 @@ proof fn earlier_completions_come_first(grid: Grid, position: Int, opening: [Int
     index = position - 1
     earlier_completions_come_first(grid, index, opening, ending)
     one_more_move(grid, opening, index, ending)
+
+    // The phrases that go on with this move fill the block that comes next.
     if grid.allows(grid.moves[index], grid.ticks_in(opening)) {
       completions_fill_their_block(grid, opening + [index], ending)
-      earlier = earlier_completions(grid, index, opening, ending)
-      rows_join(grid, earlier, completions(grid, opening + [index], ending), start, ending)
     }
   }
 }
@@ -115,8 +110,9 @@ proof fn earlier_completions_without(
     index = position - 1
     earlier_completions_without(grid, without, dropped, index, opening, ending)
     one_more_move(grid, opening, index, ending)
+
+    // The phrases that go on with the dropped move all use it. Any other move is in both grids.
     completions_without(grid, without, dropped, opening + [index], ending)
-    prove index == dropped or without.moves[kept - 1] == grid.moves[index]
     prove without.allows(grid.moves[index], tick) == grid.allows(grid.moves[index], tick)
   }
 }
