@@ -5,13 +5,13 @@ import error
 import io
 import system
 import ./beats { Accents, Beats, Positive }
-import ./catalog { Catalog, Ending }
+import ./catalog { Catalog, Ending, number_of }
 import ./dealer
 import ./dependence
 import ./folder
 import ./footwork { Foot }
-import ./grid { Grid, Music }
-import ./practice { Practice, spell }
+import ./grid { Grid, Music, Phrase }
+import ./practice { Practice, spell, spells }
 import ./report
 
 // No command saves a record that it hasn't read, or that lacks a phrase which she didn't unmark.
@@ -120,6 +120,15 @@ fn mark(home: Path, catalog: Catalog, number: Nat) -> Text {
 }
 
 fn unmark(home: Path, catalog: Catalog, number: Nat) -> Text {
+  // It forgets no phrase but the one with this number.
+  claim before Practice.forget(_, skipped) {
+    any phrase: Phrase {
+      spells(skipped, catalog.grid, phrase)
+        and catalog.grid.is_phrase(phrase)
+        and number_of(catalog.grid, phrase) == number.value()
+    }
+  }
+
   spelling = spell(catalog.grid, catalog.look_up(number).phrase)
   was_practiced = folder.change_practice(home, (edit practice) => practice.forget(spelling))
   if was_practiced { return "Phrase {number} is fresh: {spelling.join(", ")}\n" }
