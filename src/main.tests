@@ -187,6 +187,38 @@ test "each chart has the model's counts, feet and accents" with scenarios {
   })
 }
 
+// With `--beats 3/2`, 11 of its phrases switch, and just these loop: step stamp, and stamp step.
+const with_stamp = "{mixed_steps}\nstamp | 1 | stamp | shift"
+
+test "a deal keeps to the ending and the lead, whether it's fresh or not" with scenarios {
+  with_tool(() => {
+    write_file("steps.txt", with_stamp)
+    options = "--beats 3/2 --ending loops --lead left"
+    for footer in [
+      "Fresh phrases left: 1\n",
+      "Fresh phrases left: 0\n",
+      "No fresh phrases are left",
+    ] {
+      dealt = run_command("deal {options}").stdout
+      expect dealt.contains(footer) and dealt.contains("leaves the left foot free, so it loops")
+    }
+  })
+}
+
+test "depends counts only the phrases with the ending" with scenarios {
+  with_tool(() => {
+    write_file("steps.txt", with_stamp)
+    expect run_command("depends --beats 3/2 --ending loops") == printed("""
+      The most phrases depend on step and stamp (a tie).
+      step     phrases  share
+      step           2   100%
+      stamp          2   100%
+      shuffle        0     0%
+      hop            0     0%
+      """)
+  })
+}
+
 type SmallNumber = Int where 1 <= it <= 6
 type Action = deal(SmallNumber) | mark(SmallNumber) | unmark(SmallNumber)
 data Turn { stress: Stress, action: Action }
