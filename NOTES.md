@@ -34,6 +34,7 @@
 - A deal is saved before it's printed, so it stays practiced even if its output is lost.
 - A record that can't be read stops any command that needs it, and is never written over.
 - `init` never replaces a list of steps.
-- An accent outside the bars is refused, and so are lengths whose common unit overflows 64 bits.
+- An accent outside the bars is refused, and so are lengths whose common unit overflows 64 bits,
+  and an accent in each of more than 2^48 bars.
 - The exit code is 2 for a command line that can't be read, and 1 for any other refusal, including a
   deal when no phrase fits.

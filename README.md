@@ -60,20 +60,38 @@ unless it says `standing`.
 
 ## What's proved, and what's tested
 
-Proved, of every answer that's worked out:
-- No step's length and no bar's is rounded, and every phrase fills its bars exactly.
-- Each number in the count stands for a different phrase, and no phrase that fits is left out. A
-  phrase is counted as a loop just when it leaves your starting foot free.
-- Every accent gets a sound, given the times of the accents and the sounds. Working out those times
-  is only tested.
+Proved, of every answer that's worked out, starting from your steps and options as they were read:
+- No step, sound, bar or accent is rounded, and every phrase fills its bars exactly.
+- Every accent has a sound that isn't soft exactly on its count, in each bar that you asked for. An
+  accent outside the bars is refused, and no other is said to be outside them.
+- Each number in the count stands for a different phrase, and no run of steps that fills the bars and
+  sounds the accents is left out. A phrase is counted as a loop just when it leaves your starting
+  foot free.
 - A step gets the foot that you're standing on only if it's defined that way.
-- A deal has no phrase from your record unless no fresh one of the kind you asked for remains. It adds
-  what it deals to the record, and drops nothing.
+- `deal` and `show` pair each phrase with its own number. Every number in the count leads to its
+  phrase, and `unmark` forgets no other.
+- A deal has as many phrases as you asked for, or all that there are, and none twice. It has none from
+  your record unless no fresh one of the kind you asked for remains.
+- The count of fresh phrases is exact, in `count` and after a deal.
+- `depends` counts exactly the phrases that use each step, puts the most needed first, and picks out
+  all that tie for the most.
+- A deal is saved before it's shown. No command saves a record that lacks a phrase it read there,
+  unless you unmarked it, or saves over a record that it couldn't read.
 
-Only tested: reading your steps and options, all that's printed, `depends`, the count of fresh
-phrases, that a deal never has the same phrase twice, the order of repeats, and that commands finish
-without crashing. Counts, numbers, deals and `depends` are compared with a model that tries every run
-of steps. Saving is tested with simulated kills, power cuts, failing disks and two commands at once.
+The proofs stop there. These are only tested:
+- Reading your steps and options, and handing each command the right options and folder.
+- Turning answers into text, including the `>` on accents, the percentages and the rows of `list`.
+- That `mark` and `unmark` do change the record, the order of repeats and of steps that tie, and how
+  varied the deals are.
+- That a save survives a kill, a power cut or a failing disk, and that commands take turns with the
+  record.
+- That lengths are refused as too finely divided only when they are, and that commands finish without
+  crashing. A few facts that this rests on, such as that the table of counts has every tick that can
+  be reached, are checked as it runs.
+
+Counts, numbers, charts, deals, `depends` and the record are also compared with a model that tries
+every run of steps.
 
 With 60 steps and 32 bars, the slowest command takes about a second. Memory grows with the square of
-the bars: the starter's steps need about 120 MB for 1,000.
+the bars: the starter's steps need about 120 MB for 1,000. There's no limit on bars, so tens of
+thousands can run out of memory.
