@@ -10,6 +10,8 @@
   or don't. So every phrase either loops or repeats on the other side, and she may ask for one kind.
 - **Must a triplet be finished before a half comes?** Here it needn't, so a step may start on a sixth
   of a beat, such as 2+5/6. Such phrases are counted and dealt, though they're hard to dance.
+- **Is there a longest phrase?** The spec gives none, so there's none here, and a mistyped
+  `--bars 1000000` runs out of memory where a limit would refuse it. Her record isn't harmed.
 
 ## Rules that must always hold
 1. Every phrase fills my bars exactly, even when triplets mix with halves.
