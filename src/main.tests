@@ -109,6 +109,17 @@ test "mark and unmark keep the record by the steps' names" with scenarios {
   })
 }
 
+test "a name in the record matches whatever its case and spacing" with scenarios {
+  with_tool(() => {
+    write_file("steps.txt", "Maxie Ford | 4 | leap toe | shift")
+    write_file("practiced.json", `{"phrases":[["Maxie Ford"],["dropped"],[" MAXIE  ford"]]}`)
+    expect run_command("count").stdout.ends_with("1      0\n")
+    expect run_command("deal").stdout.starts_with("No fresh phrases are left")
+    expect run_command("unmark 1").exit_code == 0
+    expect read_file("practiced.json") == `{"phrases":[["dropped"]]}` + "\n"
+  })
+}
+
 test "deal gives the last fresh phrase, and only then an old one" with scenarios {
   with_tool(() => {
     for number in [1, 4, 2] { expect run_command("mark {number} --beats 1").exit_code == 0 }
