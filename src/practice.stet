@@ -2,6 +2,7 @@
 // the numbers change with the accents and whenever she edits her list.
 import json { Json }
 import ./grid { Grid }
+import ./steps { key_of }
 
 // The keys of a phrase's steps, in order.
 pub type Spelling = List<Text>
@@ -24,6 +25,12 @@ pub type Practice { pub readonly phrases: List<Spelling> }
 pub Practice is Json { is_saved = true }
 
 pub fn Practice.new() -> Practice { Practice { phrases: [] } }
+
+// Whether this has just the phrases that were written, in order, with a key for each name.
+pub spec fn Practice.has_keys_for(self, written: Practice) -> Bool {
+  @phrases.size == written.phrases.size
+    and every at, names in written.phrases { @phrases[at] == names.map(name => key_of(name)) }
+}
 
 pub spec fn Practice.includes(self, grid: Grid, phrase: [Int]) -> Bool {
   any spelling in @phrases { spells(spelling, grid, phrase) }

@@ -41,6 +41,9 @@ pub BadLine is Shown {
   fn text(self) -> LogLine { "line {@number}: {system.unquoted_line(@mistake.message)}" }
 }
 
+// Two names stand for the same step if they have the same key.
+pub fn key_of(name: Str) -> Text { unicode.name_key(name.words().list().join(" ")) }
+
 fn parse_slot(word: Str) -> Slot {
   if word == "-" { return :silence }
   inside = word.strip_prefix("(")?.strip_suffix(")")
@@ -50,6 +53,8 @@ fn parse_slot(word: Str) -> Slot {
 }
 
 fn parse_step(line: Str) -> Step {
+  claim if succeeds { result.key == key_of(result.name) }
+
   cells = line.split('|').map(cell => unicode.trim(cell).words().list().join(" "))
   if not (4 <= cells.size <= 5) { fail Mistake.columns }
   if cells.any(cell => cell.chars.any(c => c.is_unsafe_to_print())) { fail Mistake.unprintable }
@@ -67,12 +72,15 @@ fn parse_step(line: Str) -> Step {
     foot = WorkingFoot.from_name(word.lower_ascii()) else fail Mistake.foot
   }
 
-  Step { name: cells[0], key: unicode.name_key(cells[0]), length, slots, weight, foot }
+  Step { name: cells[0], key: key_of(cells[0]), length, slots, weight, foot }
 }
 
 // Reads the whole list. Blank lines are skipped, and so are those that begin with #.
 pub fn parse(text: Str) -> List<Step> {
   claim if succeeds { result.all_distinct(step => step.key) }
+  claim if succeeds {
+    every step in result { step.key == key_of(step.name) }
+  }
 
   var steps = List<Step>(), keys = Set<Text>()
   for index, line in text.trim_prefix("\u{feff}").lines() {
