@@ -41,7 +41,11 @@ pub fn read_practice(folder: Path) -> Practice {
 
   path = practice_path(folder)
   saved = io.read(path) catch io.Error { reason: :missing, .. } { return Practice() }
-  json.decode_saved<Practice>(saved) catch e { fail error.other("{path} can't be read: {e}") }
+  written = json.decode_saved<Practice>(saved) catch e {
+    fail error.other("{path} can't be read: {e}")
+  }
+
+  written.with_keys()
 }
 
 fn save_practice(folder: Path, practice: Practice) {

@@ -32,6 +32,13 @@ pub spec fn Practice.has_keys_for(self, written: Practice) -> Bool {
     and every at, names in written.phrases { @phrases[at] == names.map(name => key_of(name)) }
 }
 
+// She may have typed names into the file herself, to keep the history of a step that she renamed.
+pub fn Practice.with_keys(self) -> Practice {
+  claim result.has_keys_for(self)
+
+  Practice { phrases: @phrases.map(names => names.map(name => key_of(name))) }
+}
+
 pub spec fn Practice.includes(self, grid: Grid, phrase: [Int]) -> Bool {
   any spelling in @phrases { spells(spelling, grid, phrase) }
 }

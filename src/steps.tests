@@ -25,6 +25,18 @@ test "a step uses the free foot unless it says otherwise" {
   expect parse("dig | 1 | dig | stay" + each("", " |", " | free"))[0].foot == :free
 }
 
+// The record holds keys, and finds their keys again when it's read.
+test "a key is its own key" (name: Text) { expect key_of(key_of(name)) == key_of(name) }
+
+test "a key is its own key in every alphabet that has capitals" {
+  accent = each("", "\u{301}", "\u{345}\u{308}")
+  for code in 0..0x20000 {
+    letter = Char.of(u32(code)) else continue
+    key = key_of("{letter}{accent}")
+    expect key_of(key) == key
+  }
+}
+
 test "each mistake is reported with its line" {
   (line, mistake) = each(
     ("a | 1 | tap", Mistake.columns),
