@@ -120,6 +120,25 @@ test "a name in the record matches whatever its case and spacing" with scenarios
   })
 }
 
+test "a no-break space separates two sounds" with scenarios {
+  with_tool(() => {
+    write_file("steps.txt", "riff | 1 | toe\u{a0}scuff heel | stay")
+    expect run_command("show 1 --beats 1 --accents 1+1/2")
+      == refused("no phrase fits these bars and accents")
+    expect run_command("show 1 --beats 1 --accents 1+1/3").stdout.ends_with("toe >scuff heel\n")
+  })
+}
+
+test "a phrase stays practiced when its step's name is pasted in again" with scenarios {
+  pasted = each("ball\u{a0}change", "ball change\u{200b}")
+  with_tool(() => {
+    write_file("steps.txt", "ball change | 4 | ball step | stay")
+    expect run_command("mark 1").exit_code == 0
+    write_file("steps.txt", "{pasted} | 4 | ball step | stay")
+    expect run_command("deal").stdout.starts_with("No fresh phrases are left")
+  })
+}
+
 test "deal gives the last fresh phrase, and only then an old one" with scenarios {
   with_tool(() => {
     for number in [1, 4, 2] { expect run_command("mark {number} --beats 1").exit_code == 0 }

@@ -25,6 +25,11 @@ test "a step uses the free foot unless it says otherwise" {
   expect parse("dig | 1 | dig | stay" + each("", " |", " | free"))[0].foot == :free
 }
 
+test "a comment begins and ends where she sees it" {
+  comment = each("\u{a0}# hop | 1 | hop | stay\n", "# mine\r", "# mine\u{2028}")
+  expect parse("{comment}dig | 1 | dig | stay").map(step => step.name) == ["dig"]
+}
+
 // The record holds keys, and finds their keys again when it's read.
 test "a key is its own key" (name: Text) { expect key_of(key_of(name)) == key_of(name) }
 
