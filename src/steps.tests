@@ -30,6 +30,41 @@ test "a comment begins and ends where she sees it" {
   expect parse("{comment}dig | 1 | dig | stay").map(step => step.name) == ["dig"]
 }
 
+const plain_list =
+  " # a | 1 | a | stay\n \nswung flap | 1 | (brush) - step | shift\nhop|1/3|hop|stay| standing"
+
+fn chars_with(property: Str) -> List<Char> {
+  ranges = unicode.property_ranges(property) else panic("Unicode has this property")
+  var found = List<Char>()
+  for at in 0..ranges.size by 2 {
+    for code in ranges[at]..=ranges[at + 1] { found.push(Char(u32(code))) }
+  }
+
+  found
+}
+
+test "every kind of space and line break reads like a plain one" {
+  for blank in chars_with("White_Space") {
+    plain = if blank == '\t' or unicode.category(blank) is :space_separator { " " } else { "\n" }
+    expect parse(plain_list.replace(plain, "{blank}")) == parse(plain_list)
+    expect key_of("ball{blank}change") == "ball change"
+  }
+}
+
+// Those that turn text around can be seen by what they do, and are refused.
+const unseen_chars: List<Char> =
+  chars_with("Default_Ignorable_Code_Point").filter(c => not c.is_unsafe_to_print())
+
+test "a character that she can't see changes no step, wherever it is" (choice: u16) {
+  drawn = unseen_chars[Int(choice) % unseen_chars.size]
+  for unseen in [drawn, '\u{ad}', '\u{200b}', '\u{feff}'] {
+    for at in 0..=plain_list.size {
+      steps = parse("{plain_list[..at]}{unseen}{plain_list[at..]}")
+      expect steps.map(step => Step { ..step, name: step.key }) == parse(plain_list)
+    }
+  }
+}
+
 // The record holds keys, and finds their keys again when it's read.
 test "a key is its own key" (name: Text) { expect key_of(key_of(name)) == key_of(name) }
 
@@ -47,6 +82,7 @@ test "each mistake is reported with its line" {
     ("a | 1 | tap", Mistake.columns),
     ("a | 1 | tap | stay | free | x", Mistake.columns),
     ("a\u{1b}[2J | 1 | tap | stay", Mistake.unprintable),
+    ("a | 1 | tap \u{202e}toe heel | stay", Mistake.unprintable),
     (" | 1 | tap | stay", Mistake.no_name),
     ("BALL  change | 1 | tap | stay", Mistake.same_name),
     ("a | 0 | tap | stay", Mistake.length),
