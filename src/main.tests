@@ -139,6 +139,15 @@ test "a phrase stays practiced when its step's name is pasted in again" with sce
   })
 }
 
+test "a record from when keys kept odd spaces still counts" with scenarios {
+  name = "ball\u{a0}change\u{200b}"
+  with_tool(() => {
+    write_file("steps.txt", "{name} | 4 | ball step | stay")
+    write_file("practiced.json", `{"phrases":[["` + name + `"]]}`)
+    expect run_command("deal").stdout.starts_with("No fresh phrases are left")
+  })
+}
+
 test "deal gives the last fresh phrase, and only then an old one" with scenarios {
   with_tool(() => {
     for number in [1, 4, 2] { expect run_command("mark {number} --beats 1").exit_code == 0 }

@@ -41,8 +41,22 @@ pub BadLine is Shown {
   fn text(self) -> LogLine { "line {@number}: {system.unquoted_line(@mistake.message)}" }
 }
 
+// What she sees of some text: its words, with one space between them. Pasted text may have any of
+// Unicode's spaces and invisible characters. Those that are unsafe to print stay, to be refused.
+fn as_seen(text: Str) -> Text {
+  visible =
+    unicode.split_where(text, c => unicode.is_default_ignorable(c) and not c.is_unsafe_to_print())
+  unicode.words(visible.join("")).join(" ")
+}
+
+fn lines_as_seen(text: Str) -> List<Str> {
+  text.lines().flat_map(line => {
+    unicode.split_where(line, c => c is '\u{b}'..='\r' | '\u{85}' | '\u{2028}' | '\u{2029}')
+  })
+}
+
 // Two names stand for the same step if they have the same key.
-pub fn key_of(name: Str) -> Text { unicode.name_key(name.words().list().join(" ")) }
+pub fn key_of(name: Str) -> Text { unicode.name_key(as_seen(name)) }
 
 fn parse_slot(word: Str) -> Slot {
   if word == "-" { return :silence }
@@ -55,7 +69,7 @@ fn parse_slot(word: Str) -> Slot {
 fn parse_step(line: Str) -> Step {
   claim if succeeds { result.key == key_of(result.name) }
 
-  cells = line.split('|').map(cell => unicode.trim(cell).words().list().join(" "))
+  cells = line.split('|').map(cell => as_seen(cell))
   if not (4 <= cells.size <= 5) { fail Mistake.columns }
   if cells.any(cell => cell.chars.any(c => c.is_unsafe_to_print())) { fail Mistake.unprintable }
   if cells[0].is_empty() { fail Mistake.no_name }
@@ -72,7 +86,9 @@ fn parse_step(line: Str) -> Step {
     foot = WorkingFoot.from_name(word.lower_ascii()) else fail Mistake.foot
   }
 
-  Step { name: cells[0], key: key_of(cells[0]), length, slots, weight, foot }
+  // A name is printed with its invisible characters, since some shape the letters beside them.
+  name = unicode.words(line.cut('|').0).join(" ")
+  Step { name, key: key_of(name), length, slots, weight, foot }
 }
 
 // Reads the whole list. Blank lines are skipped, and so are those that begin with #.
@@ -83,10 +99,11 @@ pub fn parse(text: Str) -> List<Step> {
   }
 
   var steps = List<Step>(), keys = Set<Text>()
-  for index, line in text.trim_prefix("\u{feff}").lines() {
+  for index, line in lines_as_seen(text) {
     invariant steps.all_distinct(step => step.key) and every step in steps { keys.has(step.key) }
 
-    if line.is_blank() or line.trim().starts_with("#") { continue }
+    seen = as_seen(line)
+    if seen.is_empty() or seen.starts_with("#") { continue }
     step = parse_step(line) catch mistake { fail BadLine { number: index + 1, mistake } }
     if not keys.add(step.key) { fail BadLine { number: index + 1, mistake: :same_name } }
     steps.push(step)
