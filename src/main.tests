@@ -129,6 +129,15 @@ test "a no-break space separates two sounds" with scenarios {
   })
 }
 
+test "a dash that her editor has lengthened doesn't carry an accent" with scenarios {
+  with_tool(() => {
+    write_file("steps.txt", "swung flap | 1 | (brush) {each("–", "—", "--")} step | shift")
+    expect run_command("deal --beats 1 --accents 1+1/3") == refused(
+      "\"./steps.txt\", line 1: a sound needs a letter or digit, and a silence is one plain -"
+    )
+  })
+}
+
 test "a phrase stays practiced when its step's name is pasted in again" with scenarios {
   pasted = each("ball\u{a0}change", "ball change\u{200b}")
   with_tool(() => {
