@@ -5,8 +5,11 @@ import system
 import unicode
 import ./beats { Beats }
 
+// A mark with no letter or digit, such as a long dash, is never taken for something to hear.
+pub type SoundName = Text where it.chars.any(c => unicode.is_letter(c) or unicode.is_digit(c))
+
 // A step's length is divided evenly among its slots. A soft sound can't carry an accent.
-pub type Slot = sound(Text) | soft(Text) | silence
+pub type Slot = sound(SoundName) | soft(Text) | silence
 
 // Whether a step ends with her weight on the other foot.
 pub type Weight = shift | stay
