@@ -34,6 +34,7 @@ pub table Mistake | message: Str {
   length          | "the length must be a number of beats above 0, such as 1, 1/2 or 2/3"
   no_sounds       | "list the sounds, or write - for a silent step"
   parentheses     | "put each soft sound in its own parentheses, as in (brush) (spank)"
+  stray_mark      | "a sound needs a letter or digit, and a silence is one plain -"
   weight          | "the fourth column must be shift or stay"
   foot            | "the fifth column must be free or standing"
 }
@@ -66,7 +67,8 @@ fn parse_slot(word: Str) -> Slot {
   inside = word.strip_prefix("(")?.strip_suffix(")")
   name = inside else word
   if name.is_empty() or name.has('(') or name.has(')') { fail Mistake.parentheses }
-  if inside is none { :sound(name) } else { :soft(name) }
+  if inside is not none { return :soft(name) }
+  :sound(SoundName.of(name) else fail Mistake.stray_mark)
 }
 
 fn parse_step(line: Str) -> Step {

@@ -25,6 +25,11 @@ test "a step uses the free foot unless it says otherwise" {
   expect parse("dig | 1 | dig | stay" + each("", " |", " | free"))[0].foot == :free
 }
 
+test "a sound may be named in any alphabet, or by a number" {
+  name = each("toe-tip", "clap!", "e\u{301}", "шаг", "踵", "2")
+  expect parse("a | 1 | {name} | stay")[0].slots == [:sound(name)]
+}
+
 test "a comment begins and ends where she sees it" {
   comment = each("\u{a0}# hop | 1 | hop | stay\n", "# mine\r", "# mine\u{2028}")
   expect parse("{comment}dig | 1 | dig | stay").map(step => step.name) == ["dig"]
@@ -90,6 +95,8 @@ test "each mistake is reported with its line" {
     ("a | 1 | | stay", Mistake.no_sounds),
     ("a | 1 | (brush spank) | stay", Mistake.parentheses),
     ("a | 1 | () | stay", Mistake.parentheses),
+    ("a | 1 | toe , heel | stay", Mistake.stray_mark),
+    ("a | 1 | toe heel # swung | stay", Mistake.stray_mark),
     ("a | 1 | tap | yes", Mistake.weight),
     ("a | 1 | tap | stay | left", Mistake.foot),
   )
