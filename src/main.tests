@@ -109,6 +109,13 @@ test "mark and unmark keep the record by the steps' names" with scenarios {
   })
 }
 
+test "mark doesn't respell a step" with scenarios {
+  with_tool(() => {
+    write_file("steps.txt", "Fußspitze | 4 | toe | stay")
+    expect run_command("mark 1") == printed("Phrase 1 is practiced: Fußspitze")
+  })
+}
+
 test "a name in the record matches whatever its case and spacing" with scenarios {
   with_tool(() => {
     write_file("steps.txt", "Maxie Ford | 4 | leap toe | shift")
