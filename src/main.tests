@@ -116,6 +116,16 @@ test "mark doesn't respell a step" with scenarios {
   })
 }
 
+test "every command calls a step by her own name for it" with scenarios {
+  with_tool(() => {
+    write_file("steps.txt", "Maxie Ford | 4 | leap toe | shift")
+    for command in ["list", "show 1", "depends", "deal", "deal", "unmark 1", "unmark 1", "mark 1"] {
+      output = run_command(command).stdout
+      expect output.contains("Maxie Ford") and not output.contains("maxie ford")
+    }
+  })
+}
+
 test "a name in the record matches whatever its case and spacing" with scenarios {
   with_tool(() => {
     write_file("steps.txt", "Maxie Ford | 4 | leap toe | shift")
