@@ -114,9 +114,10 @@ fn deal(home: Path, options: Options, wanted: Positive) -> Text {
 }
 
 fn mark(home: Path, catalog: Catalog, number: Nat) -> Text {
-  spelling = spell(catalog.grid, catalog.look_up(number).phrase)
+  chosen = catalog.look_up(number).phrase
+  spelling = spell(catalog.grid, chosen)
   folder.change_practice(home, (edit practice) => practice.record([spelling]))
-  "Phrase {number} is practiced: {spelling.join(", ")}\n"
+  "Phrase {number} is practiced: {report.step_names(catalog.grid, chosen)}\n"
 }
 
 fn unmark(home: Path, catalog: Catalog, number: Nat) -> Text {
@@ -129,11 +130,13 @@ fn unmark(home: Path, catalog: Catalog, number: Nat) -> Text {
     }
   }
 
-  spelling = spell(catalog.grid, catalog.look_up(number).phrase)
+  chosen = catalog.look_up(number).phrase
+  spelling = spell(catalog.grid, chosen)
   was_practiced = folder.change_practice(home, (edit practice) => practice.forget(spelling))
-  if was_practiced { return "Phrase {number} is fresh: {spelling.join(", ")}\n" }
+  names = report.step_names(catalog.grid, chosen)
+  if was_practiced { return "Phrase {number} is fresh: {names}\n" }
 
-  "Phrase {number} was already fresh: {spelling.join(", ")}\n"
+  "Phrase {number} was already fresh: {names}\n"
     + "If you meant another, give the --beats, --bars and --accents that it was dealt with.\n"
 }
 

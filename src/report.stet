@@ -29,6 +29,10 @@ pub fn counts(catalog: Catalog, only: Ending?, practice: Practice) -> Text {
   unicode.format_table(rows, [:left, :right, :right])
 }
 
+pub fn step_names(grid: Grid, phrase: [Int]) -> Text {
+  phrase.map(index => grid.moves[index].step.name).join(", ")
+}
+
 // A move's sounds as she wrote them, with a > on each that takes an accent.
 fn sounds(grid: Grid, move: Move, start: Int) -> Text {
   var words = List<Text>()
@@ -134,7 +138,7 @@ pub fn listing(
   var rows: List<List<Text>> = [["number", "ending", "fresh", "steps"]]
   while rows.size <= limit and number.compare(end) < 0 {
     phrase = catalog.phrase(number) else panic("the number is within the count")
-    names = phrase.map(index => catalog.grid.moves[index].step.name).join(", ")
+    names = step_names(catalog.grid, phrase)
     fresh = if practiced.has(number) { "no" } else { "yes" }
     rows.push([number.decimal(), catalog.ending_at(number).name, fresh, names])
     number = number.add(Nat.from_u64(1))
