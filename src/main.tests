@@ -397,6 +397,17 @@ test "each folder has its own record" with scenarios {
   })
 }
 
+test "every command does in another folder just what it does in this one" with scenarios {
+  commands = ["mark 1", "count", "list", "show 1", "depends", "unmark 1", "list", "deal", "deal"]
+  with_tool(() => {
+    write_file("waltz/steps.txt", mixed_steps)
+    there = commands.map(command => run_command("{command} --beats 1/2 --folder waltz"))
+    expect read_file("practiced.json") is none
+    expect there == commands.map(command => run_command("{command} --beats 1/2"))
+    expect there.all(outcome => outcome.exit_code == 0)
+  })
+}
+
 test "a deal whose output is lost stays practiced" with scenarios {
   with_tool(() => {
     process = start_command("deal --beats 1/2")

@@ -39,3 +39,12 @@ grep -qF "Phrase $number is fresh" unmarked
 for dancer in 1 2 3 4 5 6 7 8; do "$PROGRAM" deal -n 32 --beats 2 > "hand$dancer" & done
 wait
 [ "$(cat hand? | grep '^Phrase' | sort -u | wc -l)" -eq 256 ]
+
+# So do eight that name one folder, each from a folder of its own.
+rm practiced.json
+for dancer in 1 2 3 4 5 6 7 8; do
+  mkdir "from$dancer"
+  (cd "from$dancer" && "$PROGRAM" deal -n 32 --beats 2 --folder ..) > "hand$dancer" &
+done
+wait
+[ "$(cat hand? | grep '^Phrase' | sort -u | wc -l)" -eq 256 ]
