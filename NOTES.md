@@ -1,6 +1,8 @@
 # Notes
 
 ## Open questions
+- **May `deal --ending loops` repeat a loop while phrases that switch are still fresh?** Here it does,
+  and says that no fresh phrases are left, since she ruled the others out. It could refuse instead.
 - **Does dealing a phrase make it practiced?** Here it does, so that she types one command and
   dances. `unmark` takes back one that she skipped, and `mark` adds one that she chose herself.
 - **What meets an accent?** Here, a sound that lands exactly on its count, even in the middle of a
@@ -11,7 +13,14 @@
 - **Must a triplet be finished before a half comes?** Here it needn't, so a step may start on a sixth
   of a beat, such as 2+5/6. Such phrases are counted and dealt, though they're hard to dance.
 - **Is there a longest phrase?** The spec gives none, so there's none here, and a mistyped
-  `--bars 1000000` runs out of memory where a limit would refuse it. Her record isn't harmed.
+  `--bars 1000000` runs out of memory where a limit would refuse it. So can a list with many unrelated
+  fractions. Her record isn't harmed.
+- **Is there a largest hand?** There's none here, so a mistyped `deal -n 1000` marks 1,000 phrases as
+  practiced, and `unmark` takes back one at a time.
+- **Should `--beats 4/4` mean a time signature?** Here it's a fraction, so it quietly means one beat,
+  and `3/4` is less than one. Reading it as a signature would need another way to write 7/2 beats.
+- **Is a step that she redefines a new step?** Here it keeps its history as long as it keeps its
+  name, even with other sounds or another weight shift.
 
 ## Rules that must always hold
 1. Every phrase fills my bars exactly, even when triplets mix with halves.
@@ -19,24 +28,28 @@
 3. No step asks for the foot that I'm standing on, unless I defined it that way.
 4. A phrase that loops leaves my starting foot free, and one that changes sides leaves the other.
 5. The count is exact: each phrase that I could dance has one number, and each number one phrase.
-6. I'm never dealt a phrase that I've practiced while fresh ones remain.
+6. I'm never dealt a phrase that I've practiced while fresh ones of the kind that I asked for remain.
 7. What I've practiced is never forgotten, unless I ask for that.
 
 ## Other rules
 - Phrases that loop have the lowest numbers. Each kind is in dictionary order, by her list of steps.
 - `--ending` narrows `count`, `deal`, `list` and `depends`. The other commands take any number.
 - A phrase and its mirror image are one phrase. The same steps begun at another point are another.
-- Step names match whatever their case and spacing, and two steps can't share one.
-- A renamed step is a new step, so its phrases are fresh. A step that's dropped and put back keeps
-  its history.
+- In steps.txt, any kind of space or line break counts as a plain one, and invisible characters are
+  ignored. Other control characters in a step are refused.
+- A loud sound's name needs a letter or a digit. A stray mark, such as a long dash, is refused.
+- Step names match whatever their case and spacing, in the record too, and two steps can't share one.
+- A renamed step is a new step, so its phrases are fresh, unless she renames it in the record too. A
+  step that's dropped and put back keeps its history.
 - A deal chooses among the steps that could come next, and not evenly among all phrases, so that long
   steps come up too.
 - Once nothing is fresh, a deal says so and gives what she has left alone the longest. If she asks
   for more phrases than exist, she gets each once.
 - A deal is saved before it's printed, so it stays practiced even if its output is lost.
 - A record that can't be read stops any command that needs it, and is never written over.
+- A steps.txt or a record that's a link out of its folder is refused.
 - `init` never replaces a list of steps.
-- An accent outside the bars is refused, and so are lengths whose common unit overflows 64 bits,
-  and an accent in each of more than 2^48 bars.
+- An accent outside the bars is refused, and so are lengths whose common unit overflows 64 bits
+  (going by the fractions as she wrote them, unreduced), and an accent in each of more than 2^48 bars.
 - The exit code is 2 for a command line that can't be read, and 1 for any other refusal, including a
   deal when no phrase fits.

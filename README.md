@@ -35,7 +35,7 @@ Build it with `stet build -o tmp/taps`, and put tmp/taps on your PATH. Then, in 
 
 | Option | What it chooses | Without it |
 |-|-|-|
-| `--beats 7/2` | The length of a bar | 4 |
+| `--beats 7/2` | The length of a bar, in beats. It isn't a time signature, so a waltz is `3` | 4 |
 | `--bars 2` | How many bars a phrase fills | 1 |
 | `--accents '1,2&,3+1/3'` | Counts that need a sound in every bar. `2:4` is beat 4 of bar 2 alone. Keep the quotes around an `&` | none |
 | `--ending loops`, `--ending switches` | Only phrases that loop, or that repeat on the other side | both |
@@ -56,7 +56,7 @@ steps.txt has a line for each step:
 
 The sounds share the length evenly. A `-` is a silence, and a sound in parentheses is too soft to
 carry an accent. `shift` ends with your weight on the other foot. A step begins on your free foot,
-unless it says `standing`.
+unless it says `standing`. A line that begins with `#` is skipped.
 
 ## What's proved, and what's tested
 
@@ -80,18 +80,22 @@ Proved, of every answer that's worked out, starting from your steps and options 
 
 The proofs stop there. These are only tested:
 - Reading your steps and options, and handing each command the right options and folder.
+- Which spellings are the same name, and that a name which is saved in the record still matches its
+  step when it's read back. It's proved only that your list and your record are read by one rule.
 - Turning answers into text, including the `>` on accents, the percentages and the rows of `list`.
 - That `mark` and `unmark` do change the record, the order of repeats and of steps that tie, and how
   varied the deals are.
 - That a save survives a kill, a power cut or a failing disk, and that commands take turns with the
   record.
-- That lengths are refused as too finely divided only when they are, and that commands finish without
+- That ordinary lengths aren't refused as too finely divided, and that commands finish without
   crashing. A few facts that this rests on, such as that the table of counts has every tick that can
   be reached, are checked as it runs.
 
 Counts, numbers, charts, deals, `depends` and the record are also compared with a model that tries
 every run of steps.
 
-With 60 steps and 32 bars, the slowest command takes about a second. Memory grows with the square of
-the bars: the starter's steps need about 120 MB for 1,000. There's no limit on bars, so tens of
-thousands can run out of memory.
+With 60 steps in thirds, quarters and fifths of a beat, and 32 bars, the slowest command takes about a
+second. Each unrelated fraction multiplies the work: with every length from 1/2 to 1/9, and 1/11 and
+1/13 too, counting 4 bars takes about 12 seconds and 800 MB. Memory grows with the square of the bars:
+the starter's steps need about 120 MB for 1,000. There's no limit on bars, so tens of thousands can
+run out of memory.
