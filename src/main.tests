@@ -446,6 +446,28 @@ test "a wrong option ends with 2" with scenarios {
   with_tool(() => { expect run_command("count {option}").exit_code == 2 })
 }
 
+test "a time signature isn't taken for a fraction" with scenarios {
+  with_tool(() => {
+    write_file("steps.txt", "step | 1 | step | shift\ntoe | 1 | toe | stay\n")
+    outcome = run_command(each("deal --beats 4/4", "count --beats 3/4"))
+    expect outcome.exit_code == 2 and outcome.stdout == ""
+    expect outcome.stderr.contains("time signature") and outcome.stderr.contains("3 for a waltz")
+    expect read_file("practiced.json") is none
+  })
+}
+
+test "a bar can be a whole number plus a fraction" with scenarios {
+  with_tool(() => {
+    write_file("steps.txt", "step | 1 | step | shift\ntoe | 3/4 | toe | stay\n")
+    expect run_command("count --beats 1+3/4") == printed("""
+                                phrases  fresh
+      loop                            0      0
+      repeat on the other side        2      2
+      in all                          2      2
+      """)
+  })
+}
+
 test "a reader that goes away ends the tool with 141" with scenarios {
   with_tool(() => {
     process = start_command("count")
