@@ -468,6 +468,52 @@ test "a bar can be a whole number plus a fraction" with scenarios {
   })
 }
 
+const old_record = `{"phrases":[["dropped"]]}`
+
+// Whether the command line was refused with these words, and nothing else was done.
+fn is_turned_away(outcome: CommandResult, words: Str) -> Bool {
+  outcome.exit_code == 2
+    and outcome.stdout == ""
+    and outcome.stderr.contains(words)
+    and read_file("practiced.json") == old_record
+    and read_file("new/steps.txt") is none
+}
+
+test "a bar is as long as she wrote it, or it's refused" with scenarios {
+  whole: Int? = each(none, 0, 2)
+  bottom = each(1, 2, 3, 4, 5, 6, 8, 12, 16, 32)
+  with_tool(() => {
+    write_file("steps.txt", "tick | 1/{bottom} | tick | stay")
+    for top in 0..=17 {
+      write_file("practiced.json", old_record)
+      fraction = "{top}/{bottom}"
+      written = if whole is some(beats) { "{beats}+{fraction}" } else { fraction }
+      outcome = run_command("deal --beats {written}")
+      ticks = (whole else 0) * bottom + top
+      if written == "2/2" or [4, 8, 16].any(note => written == "{top}/{note}") {
+        expect is_turned_away(outcome, "time signature")
+      } else if ticks == 0 or (whole is not none and top >= bottom) {
+        expect is_turned_away(outcome, "--beats must be")
+      } else {
+        expect outcome.stdout.lines().count(row => row.ends_with(" tick")) == ticks
+      }
+    }
+  })
+}
+
+const every_command: List<Text> = [
+  "init --folder new", "count", "deal", "list", "show 1", "depends", "mark 1", "unmark 1",
+]
+
+test "every command refuses a time signature" with scenarios {
+  with_tool(() => {
+    write_file("practiced.json", old_record)
+    for command in every_command {
+      expect is_turned_away(run_command("{command} --beats 6/8"), "time signature")
+    }
+  })
+}
+
 test "a reader that goes away ends the tool with 141" with scenarios {
   with_tool(() => {
     process = start_command("count")
