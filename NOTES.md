@@ -17,8 +17,6 @@
   fractions. Her record isn't harmed.
 - **Is there a largest hand?** There's none here, so a mistyped `deal -n 1000` marks 1,000 phrases as
   practiced, and `unmark` takes back one at a time.
-- **Should `--beats 4/4` mean a time signature?** Here it's a fraction, so it quietly means one beat,
-  and `3/4` is less than one. Reading it as a signature would need another way to write 7/2 beats.
 - **Is a step that she redefines a new step?** Here it keeps its history as long as it keeps its
   name, even with other sounds or another weight shift.
 
@@ -30,6 +28,7 @@
 5. The count is exact: each phrase that I could dance has one number, and each number one phrase.
 6. I'm never dealt a phrase that I've practiced while fresh ones of the kind that I asked for remain.
 7. What I've practiced is never forgotten, unless I ask for that.
+8. A bar is exactly as long as I wrote it, or the command is refused and my record is untouched.
 
 ## Other rules
 - Phrases that loop have the lowest numbers. Each kind is in dictionary order, by her list of steps.

@@ -35,12 +35,17 @@ Build it with `stet build -o tmp/taps`, and put tmp/taps on your PATH. Then, in 
 
 | Option | What it chooses | Without it |
 |-|-|-|
-| `--beats 7/2` | The length of a bar, in beats. It isn't a time signature, so a waltz is `3` | 4 |
+| `--beats 3`, `--beats 7/2`, `--beats 1+3/4` | The length of a bar, in beats | 4 |
 | `--bars 2` | How many bars a phrase fills | 1 |
 | `--accents '1,2&,3+1/3'` | Counts that need a sound in every bar. `2:4` is beat 4 of bar 2 alone. Keep the quotes around an `&` | none |
 | `--ending loops`, `--ending switches` | Only phrases that loop, or that repeat on the other side | both |
 | `--lead left` | The foot that's free at the start | right |
 | `--folder DIR` | Where steps.txt and the record, practiced.json, are kept | the current folder |
+
+`--beats` isn't a time signature, so a waltz is `3`. A bare fraction with 4, 8 or 16 at the bottom, as
+you wrote it, is refused, and so is `2/2`. If you do mean such a length, write a whole number plus a
+fraction below 1: `1+3/4` is seven quarters of a beat, and `0+3/4` is three. Other fractions, such as
+`7/2` and `3/2`, are just fractions of a beat, and so are all those in step lengths and accents.
 
 A phrase's number depends on your steps, `--beats`, `--bars` and `--accents`. The record keeps the
 steps' names instead, so a phrase stays practiced when its number changes.

@@ -29,6 +29,36 @@ pub Beats is FromText {
   }
 }
 
+// The length of a bar, unreduced, and whether she wrote it as a whole number plus a fraction.
+pub data Bar { length: Beats, is_mixed: Bool = false }
+
+// Whether it's written as a time signature is. It goes by the spelling, so 2/4 is one and 1/2
+// isn't.
+pub fn Bar.is_time_signature(self) -> Bool {
+  not @is_mixed and (@length.numerator, @length.denominator) is (_, 4 | 8 | 16) | (2, 2)
+}
+
+pub Bar is Shown {
+  fn text(self) -> Text {
+    (top, bottom) = (@length.numerator, @length.denominator)
+    if @is_mixed { return "{top / bottom}+{top % bottom}/{bottom}" }
+    if bottom == 1 { "{top}" } else { "{top}/{bottom}" }
+  }
+}
+
+// Reads "3", "7/2", or "1+3/4", whose fraction has to be below 1.
+pub Bar is FromText {
+  misfit = "must be a number of beats, such as 4, 7/2 or 1+3/4"
+
+  fn read(text: Str) -> Bar? {
+    (whole, some(fraction)) = text.cut('+') else return Bar { length: try Beats.read(text) }
+    part = try Beats.read(fraction)
+    if not fraction.has('/') or part.numerator >= part.denominator { return none }
+    top = i128(try parse_natural(whole)) * part.denominator + part.numerator
+    Bar { length: Beats { ..part, numerator: try Natural.of(top) }, is_mixed: true }
+  }
+}
+
 // A place in a bar: a beat, counted from 1, and how far past that beat.
 pub data Count { beat: Positive, past: Beats } where past.numerator < past.denominator
 

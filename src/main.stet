@@ -4,7 +4,7 @@ import cli
 import error
 import io
 import system
-import ./beats { Accents, Beats, Positive }
+import ./beats { Accents, Bar, Beats, Positive }
 import ./catalog { Catalog, Ending, number_of }
 import ./dealer
 import ./dependence
@@ -27,13 +27,17 @@ claim never uses files except [files.read, io.lock, folder.create, folder.save_p
 // Counts the tap phrases that fill your bars exactly, and deals fresh ones to practice.
 data Options {
   folder: cli.File?,  // where your files are, if not in the current folder
-  beats: Beats = Beats { numerator: 4 },  // the length of a bar, such as 3 or 7/2
-  bars: Positive = 1,  // how many bars a phrase fills
+  // the beats in a bar, such as 3, 7/2 or 1+3/4
+  beats: Bar = Bar { length: Beats { numerator: 4 } },
+  bars: Positive = 1,      // how many bars a phrase fills
   accents: List<Accents>,  // counts that need a sound, such as 1,2&,3+1/3, or 2:4 for bar 2 alone
-  ending: Ending?,  // only phrases that loop, or only those that switch sides
-  lead: Foot = :right,  // the foot that is free as a phrase starts
+  ending: Ending?,         // only phrases that loop, or only those that switch sides
+  lead: Foot = :right,     // the foot that is free as a phrase starts
   command: Command,
-} where beats.numerator >= 1, "--beats must be above 0"
+}
+  where not beats.is_time_signature(),
+    "--beats isn't a time signature. Give the number of beats, such as 3 for a waltz",
+    beats.length.numerator >= 1, "--beats must be above 0"
 
 Options is cli.Cli {
   folder as "--folder DIR",
@@ -84,7 +88,7 @@ PhraseNumber is FromText {
 
 fn load_catalog(home: Path, options: Options) -> Catalog {
   accents = options.accents.flat_map(given => given.items)
-  music = Music { bar: options.beats, bars: options.bars, accents }
+  music = Music { bar: options.beats.length, bars: options.bars, accents }
   Catalog(Grid(folder.read_steps(home), music))
 }
 

@@ -79,7 +79,7 @@ test "a number outside the count is refused" with scenarios {
     number = each(0, 5)
     expect run_command("show {number} --beats 1")
       == refused("there's no phrase {number}. They're numbered from 1 to 4")
-    expect run_command("show 1 --beats 1/4") == refused("no phrase fits these bars and accents")
+    expect run_command("show 1 --beats 0+1/4") == refused("no phrase fits these bars and accents")
   })
 }
 
