@@ -514,6 +514,21 @@ test "every command refuses a time signature" with scenarios {
   })
 }
 
+test "a phrase has at most 1,000 bars, and at most 4,000 beats" with scenarios {
+  with_tool(() => {
+    write_file("steps.txt", "step | 1 | step | shift\n")
+    write_file("practiced.json", old_record)
+    expect is_turned_away(run_command("count --beats 1 --bars 1001"), "1,000")
+    expect is_turned_away(run_command("count --beats 5 --bars 801"), "4,000")
+    expect run_command("count --bars 1000") == printed("""
+                                phrases  fresh
+      loop                            1      1
+      repeat on the other side        0      0
+      in all                          1      1
+      """)
+  })
+}
+
 test "a reader that goes away ends the tool with 141" with scenarios {
   with_tool(() => {
     process = start_command("count")
