@@ -24,6 +24,11 @@ claim before folder.save_practice(_, now) {
 claim never uses Practice.forget except [unmark]
 claim never uses files except [files.read, io.lock, folder.create, folder.save_practice]
 
+// No command counts a phrase of more than 1,000 bars, or of more than 4,000 beats.
+claim before Grid.new(_, music) {
+  music.bars <= 1000 and music.bars * music.bar.numerator <= 4000 * music.bar.denominator
+}
+
 // Counts the tap phrases that fill your bars exactly, and deals fresh ones to practice.
 data Options {
   folder: cli.File?,  // where your files are, if not in the current folder
@@ -87,6 +92,8 @@ PhraseNumber is FromText {
 }
 
 fn load_catalog(home: Path, options: Options) -> Catalog {
+  claim if succeeds { dealer.has_distinct_keys(result.grid) }
+
   accents = options.accents.flat_map(given => given.items)
   music = Music { bar: options.beats.length, bars: options.bars, accents }
   Catalog(Grid(folder.read_steps(home), music))

@@ -529,6 +529,50 @@ test "a phrase has at most 1,000 bars, and at most 4,000 beats" with scenarios {
   })
 }
 
+test "the longest phrase is counted, however it's split into bars" with scenarios {
+  bars = each(1, 2, 3, 7, 801, 999, 1000)
+  with_tool(() => {
+    write_file("steps.txt", "hold | 4000 | - | stay")
+    write_file("practiced.json", old_record)
+
+    // The phrase has exactly 4,000 beats, and then a 99th of a beat more.
+    bottom = bars * 99
+    for extra in 0..=1 {
+      top = 4000 * 99 + extra
+      for beats in ["{top}/{bottom}", "{top / bottom}+{top % bottom}/{bottom}"] {
+        outcome = run_command("count --bars {bars} --beats {beats}")
+        if extra == 0 {
+          expect unpadded_lines(outcome).last() == "in all 1 1"
+        } else {
+          expect is_turned_away(outcome, "4,000")
+        }
+      }
+    }
+  })
+}
+
+table Runaway      | options: Str                                  | limit: Str {
+  short_bars       | "--bars 1001 --beats 1/3"                     | "1,000"
+  over_both        | "--bars 4000"                                 | "1,000"
+  huge_bars        | "--bars 9223372036854775807"                  | "1,000"
+  unreadable_bars  | "--bars 99999999999999999999"                 | "1,000"
+  one_bar          | "--beats 4001"                                | "4,000"
+  huge_product     | "--bars 1000 --beats 9223372036854775807"     | "4,000"
+  huge_mixed       | "--beats 9223372036854775807+1/2"             | "4,000"
+  unreadable_beats | "--beats 99999999999999999999"                | "4,000"
+  barely_over      | "--bars 1000 --beats 4+1/1000000000000000000" | "4,000"
+}
+
+test "every command refuses a phrase that's too long, and names the limit" with scenarios {
+  runaway = each(Runaway.all)
+  with_tool(() => {
+    write_file("practiced.json", old_record)
+    for command in every_command {
+      expect is_turned_away(run_command("{command} {runaway.options}"), runaway.limit)
+    }
+  })
+}
+
 test "a reader that goes away ends the tool with 141" with scenarios {
   with_tool(() => {
     process = start_command("count")
