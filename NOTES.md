@@ -12,9 +12,6 @@
   or don't. So every phrase either loops or repeats on the other side, and she may ask for one kind.
 - **Must a triplet be finished before a half comes?** Here it needn't, so a step may start on a sixth
   of a beat, such as 2+5/6. Such phrases are counted and dealt, though they're hard to dance.
-- **Is there a longest phrase?** The spec gives none, so there's none here, and a mistyped
-  `--bars 1000000` runs out of memory where a limit would refuse it. So can a list with many unrelated
-  fractions. Her record isn't harmed.
 - **Is there a largest hand?** There's none here, so a mistyped `deal -n 1000` marks 1,000 phrases as
   practiced, and `unmark` takes back one at a time.
 - **Is a step that she redefines a new step?** Here it keeps its history as long as it keeps its
@@ -29,6 +26,7 @@
 6. I'm never dealt a phrase that I've practiced while fresh ones of the kind that I asked for remain.
 7. What I've practiced is never forgotten, unless I ask for that.
 8. A bar is exactly as long as I wrote it, or the command is refused and my record is untouched.
+9. Every phrase within the limits keeps its number, and stays practiced if it was.
 
 ## Other rules
 - Phrases that loop have the lowest numbers. Each kind is in dictionary order, by her list of steps.
@@ -49,6 +47,9 @@
 - A steps.txt or a record that's a link out of its folder is refused.
 - `init` never replaces a list of steps.
 - An accent outside the bars is refused, and so are lengths whose common unit overflows 64 bits
-  (going by the fractions as she wrote them, unreduced), and an accent in each of more than 2^48 bars.
-- The exit code is 2 for a command line that can't be read, and 1 for any other refusal, including a
+  (going by the fractions as she wrote them, unreduced).
+- A phrase that's over both limits is refused for its bars. A phrase's number may have any length.
+- A phrase in the record that's beyond the limits stays there, though no command can name it.
+- The exit code is 2 for a command line that can't be read, a time signature or a phrase beyond the
+  limits, whatever the command, and then no file is touched. It's 1 for any other refusal, including a
   deal when no phrase fits.

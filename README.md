@@ -36,7 +36,7 @@ Build it with `stet build -o tmp/taps`, and put tmp/taps on your PATH. Then, in 
 | Option | What it chooses | Without it |
 |-|-|-|
 | `--beats 3`, `--beats 7/2`, `--beats 1+3/4` | The length of a bar, in beats | 4 |
-| `--bars 2` | How many bars a phrase fills | 1 |
+| `--bars 2` | How many bars a phrase fills, up to 1,000, and up to 4,000 beats in all | 1 |
 | `--accents '1,2&,3+1/3'` | Counts that need a sound in every bar. `2:4` is beat 4 of bar 2 alone. Keep the quotes around an `&` | none |
 | `--ending loops`, `--ending switches` | Only phrases that loop, or that repeat on the other side | both |
 | `--lead left` | The foot that's free at the start | right |
@@ -69,6 +69,7 @@ Proved, of every answer that's worked out, starting from your steps and options 
 - No step, sound, bar or accent is rounded, and every phrase fills its bars exactly.
 - Every accent has a sound that isn't soft exactly on its count, in each bar that you asked for. An
   accent outside the bars is refused, and no other is said to be outside them.
+- No phrase of more than 1,000 bars, or more than 4,000 beats, is ever counted.
 - Each number in the count stands for a different phrase, and no run of steps that fills the bars and
   sounds the accents is left out. A phrase is counted as a loop just when it leaves your starting
   foot free.
@@ -101,6 +102,5 @@ every run of steps.
 
 With 60 steps in thirds, quarters and fifths of a beat, and 32 bars, the slowest command takes about a
 second. Each unrelated fraction multiplies the work: with every length from 1/2 to 1/9, and 1/11 and
-1/13 too, counting 4 bars takes about 12 seconds and 800 MB. Memory grows with the square of the bars:
-the starter's steps need about 120 MB for 1,000. There's no limit on bars, so tens of thousands can
-run out of memory.
+1/13 too, counting 4 bars takes about 12 seconds and 800 MB. Memory grows with the square of the beats:
+the starter's steps need about 120 MB for the longest phrase, of 4,000 beats.

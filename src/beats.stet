@@ -32,8 +32,7 @@ pub Beats is FromText {
 // The length of a bar, unreduced, and whether she wrote it as a whole number plus a fraction.
 pub data Bar { length: Beats, is_mixed: Bool = false }
 
-// Whether it's written as a time signature is. It goes by the spelling, so 2/4 is one and 1/2
-// isn't.
+// This goes by how she wrote it, so 2/4 is a time signature, and 1/2 and 0+2/4 aren't.
 pub fn Bar.is_time_signature(self) -> Bool {
   not @is_mixed and (@length.numerator, @length.denominator) is (_, 4 | 8 | 16) | (2, 2)
 }
@@ -48,7 +47,7 @@ pub Bar is Shown {
 
 // Reads "3", "7/2", or "1+3/4", whose fraction has to be below 1.
 pub Bar is FromText {
-  misfit = "must be a number of beats, such as 4, 7/2 or 1+3/4"
+  misfit = "must be a number of beats up to 4,000, such as 4, 7/2 or 1+3/4"
 
   fn read(text: Str) -> Bar? {
     (whole, some(fraction)) = text.cut('+') else return Bar { length: try Beats.read(text) }
@@ -57,6 +56,31 @@ pub Bar is FromText {
     top = i128(try parse_natural(whole)) * part.denominator + part.numerator
     Bar { length: Beats { ..part, numerator: try Natural.of(top) }, is_mixed: true }
   }
+}
+
+// The memory for counting grows with the square of a phrase's length.
+const max_bars = 1000
+const max_beats = 4000
+
+// How many bars a phrase fills. It has its own reader, so that she's told the limit even if her
+// number is too large for an Int.
+pub data Bars { count: Positive } where count <= max_bars
+
+pub Bars is Shown {
+  fn text(self) -> Text { "{@count}" }
+}
+
+pub Bars is FromText {
+  misfit = "must be a whole number from 1 to 1,000"
+
+  fn read(text: Str) -> Bars? {
+    count = try text.to_int()
+    if 1 <= count <= max_bars { Bars { count } } else { none }
+  }
+}
+
+pub fn has_too_many_beats(bar: Bar, bars: Bars) -> Bool {
+  i128(bar.length.numerator) * bars.count > i128(bar.length.denominator) * max_beats
 }
 
 // A place in a bar: a beat, counted from 1, and how far past that beat.

@@ -4,7 +4,7 @@ import cli
 import error
 import io
 import system
-import ./beats { Accents, Bar, Beats, Positive }
+import ./beats { Accents, Bar, Bars, Beats, Positive, has_too_many_beats }
 import ./catalog { Catalog, Ending, number_of }
 import ./dealer
 import ./dependence
@@ -34,19 +34,21 @@ data Options {
   folder: cli.File?,  // where your files are, if not in the current folder
   // the beats in a bar, such as 3, 7/2 or 1+3/4
   beats: Bar = Bar { length: Beats { numerator: 4 } },
-  bars: Positive = 1,      // how many bars a phrase fills
+  bars: Bars = Bars { count: 1 },  // how many bars a phrase fills, up to 1,000
   accents: List<Accents>,  // counts that need a sound, such as 1,2&,3+1/3, or 2:4 for bar 2 alone
-  ending: Ending?,         // only phrases that loop, or only those that switch sides
-  lead: Foot = :right,     // the foot that is free as a phrase starts
+  ending: Ending?,  // only phrases that loop, or only those that switch sides
+  lead: Foot = :right,  // the foot that is free as a phrase starts
   command: Command,
 }
   where not beats.is_time_signature(),
     "--beats isn't a time signature. Give the number of beats, such as 3 for a waltz",
-    beats.length.numerator >= 1, "--beats must be above 0"
+    beats.length.numerator >= 1, "--beats must be above 0",
+    not has_too_many_beats(beats, bars), "a phrase can't have more than 4,000 beats in all its bars"
 
 Options is cli.Cli {
   folder as "--folder DIR",
   beats as "--beats BEATS",
+  bars as "--bars N",
   accents as "--accents COUNTS",
   ending as "--ending",
   lead as "--lead FOOT",
@@ -95,7 +97,7 @@ fn load_catalog(home: Path, options: Options) -> Catalog {
   claim if succeeds { dealer.has_distinct_keys(result.grid) }
 
   accents = options.accents.flat_map(given => given.items)
-  music = Music { bar: options.beats.length, bars: options.bars, accents }
+  music = Music { bar: options.beats.length, bars: options.bars.count, accents }
   Catalog(Grid(folder.read_steps(home), music))
 }
 

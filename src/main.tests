@@ -429,7 +429,7 @@ test "init writes a list that works, and never replaces hers" with scenarios {
 test "a mistake is explained" with scenarios {
   with_tool(() => {
     expect run_command("count --accents 5") == refused("the accent 5 is outside the bars")
-    expect run_command("count --accents 1 --bars 100000000000000000")
+    expect run_command("count --accents 1 --beats 1/9223372036854775807")
       == refused("the lengths are too long or too finely divided to count exactly")
     expect run_command("count --folder nowhere")
       == refused("\"nowhere/steps.txt\" is missing. Run `taps init` to start a list of steps")

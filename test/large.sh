@@ -29,10 +29,12 @@ printf 'step | 1/4 | step | shift\ndig | 1/4 | dig | stay\n' > steps.txt
 grep -q '^No fresh phrases are left' dealt
 
 # A number is taken back however long it is. This one has over 5,000 digits.
-"$PROGRAM" deal --bars 1100 > dealt
+mkdir longest
+{ cat steps.txt; echo 'toe | 1/4 | toe | stay'; } > longest/steps.txt
+"$PROGRAM" deal --bars 1000 --folder longest > dealt
 number=$(awk 'NR == 1 { print $2 }' dealt)
 [ "${#number}" -gt 5000 ]
-"$PROGRAM" unmark "$number" --bars 1100 > unmarked
+"$PROGRAM" unmark "$number" --bars 1000 --folder longest > unmarked
 grep -qF "Phrase $number is fresh" unmarked
 
 # Eight deals at once share out the 256 phrases of two beats, and none is dealt twice.
