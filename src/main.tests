@@ -270,6 +270,27 @@ test "a deal keeps to the ending and the lead, whether it's fresh or not" with s
   })
 }
 
+test "a deal of loops doesn't say that a fresh switch is gone" with scenarios {
+  with_tool(() => {
+    write_file("steps.txt", "step | 1 | step | shift\ntoe | 1 | toe | stay\n")
+    write_file("practiced.json", `{"phrases":[["toe"]]}` + "\n")
+    expect run_command("deal --beats 1 --ending loops") == printed("""
+      No fresh phrases that loop are left, so here is what you've left alone the longest.
+
+      Phrase 1 leaves the right foot free, so it loops.
+      bar  count  foot   step  sounds
+        1  1      right  toe   toe
+      """)
+    expect run_command("deal --beats 1 --ending switches") == printed("""
+      Phrase 2 leaves the left foot free, so it repeats on the other side.
+      bar  count  foot   step  sounds
+        1  1      right  step  step
+
+      Fresh phrases left that repeat on the other side: 0
+      """)
+  })
+}
+
 test "depends counts only the phrases with the ending" with scenarios {
   with_tool(() => {
     write_file("steps.txt", with_stamp)
