@@ -113,6 +113,13 @@ fn deal(home: Path, options: Options, wanted: Positive) -> Text {
       and every dealt in shown.fresh { not was.includes(source.grid, dealt.phrase) }
   }
 
+  // She's told how many fresh phrases are left, or that none are, of just those that it speaks of.
+  claim before report.dealt(source, shown, _) {
+    last folder.read_practice returned was
+      and shown.fresh_left.value() == dealer.fresh_count(source.grid, none, was) - shown.fresh.size
+      and (shown.repeats.is_empty() or shown.fresh_left.value() == 0)
+  }
+
   catalog = load_catalog(home, options)
   if catalog.count(options.ending).is_zero() {
     fail error.other("no phrase fits. Try fewer accents, another ending or more steps")

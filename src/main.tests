@@ -348,6 +348,45 @@ test "the record follows a plain list as the accents change" (meter: Meter, turn
   })
 }
 
+table Kind | option: Str         | words: Str {
+  either   | ""                  | ""
+  loops    | "--ending loops"    | " that loop"
+  switches | "--ending switches" | " that repeat on the other side"
+}
+
+data Request { kind: Kind, wanted: SmallNumber }
+
+test "what a deal says is left is true of the phrases that it names" (
+  meter: Meter,
+  requests: [Request; 8],
+) with scenarios {
+  world = World { choices: varied_steps, meter, stress: :free }
+  loop_count = world.phrases(same_foot: true).size
+  total = numbered_phrases(world).size
+  with_tool(() => {
+    var danced = Set<Int>()
+    for request in requests {
+      kind = request.kind
+      var fresh = 0
+      for number in 1..=total {
+        is_named = kind is :either or (kind is :loops) == (number <= loop_count)
+        if is_named and not danced.has(number) { fresh += 1 }
+      }
+
+      outcome = run_in(world, "deal -n {request.wanted} {kind.option}")
+      hand = dealt_numbers(outcome)
+      expect outcome.stdout.lines().filter(line => line.contains("resh phrases")) == [
+        if hand.size <= fresh {
+          "Fresh phrases left{kind.words}: {fresh - hand.size}"
+        } else {
+          "No fresh phrases{kind.words} are left, so here is what you've left alone the longest."
+        },
+      ]
+      danced.extend(hand)
+    }
+  })
+}
+
 test "show, mark and unmark take any number, whatever the ending" with scenarios {
   with_tool(() => {
     command = "{each("show", "mark", "unmark")} 2 --beats 1"
