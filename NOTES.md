@@ -1,8 +1,6 @@
 # Notes
 
 ## Open questions
-- **May `deal --ending loops` repeat a loop while phrases that switch are still fresh?** Here it does,
-  and says that no fresh phrases are left, since she ruled the others out. It could refuse instead.
 - **Does dealing a phrase make it practiced?** Here it does, so that she types one command and
   dances. `unmark` takes back one that she skipped, and `mark` adds one that she chose herself.
 - **What meets an accent?** Here, a sound that lands exactly on its count, even in the middle of a
@@ -27,6 +25,8 @@
 7. What I've practiced is never forgotten, unless I ask for that.
 8. A bar is exactly as long as I wrote it, or the command is refused and my record is untouched.
 9. Every phrase within the limits keeps its number, and stays practiced if it was.
+10. A deal never tells me that no fresh phrases are left while some of those that it speaks of are
+    fresh.
 
 ## Other rules
 - Phrases that loop have the lowest numbers. Each kind is in dictionary order, by her list of steps.
@@ -42,6 +42,8 @@
   steps come up too.
 - Once nothing is fresh, a deal says so and gives what she has left alone the longest. If she asks
   for more phrases than exist, she gets each once.
+- With `--ending`, a deal repeats a phrase even if those of the other ending are fresh. Its line about
+  what's left then speaks of phrases "that loop", or "that repeat on the other side".
 - A deal is saved before it's printed, so it stays practiced even if its output is lost.
 - A record that can't be read stops any command that needs it, and is never written over.
 - A steps.txt or a record that's a link out of its folder is refused.

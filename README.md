@@ -78,7 +78,8 @@ Proved, of every answer that's worked out, starting from your steps and options 
   phrase, and `unmark` forgets no other.
 - A deal has as many phrases as you asked for, or all that there are, and none twice. It has none from
   your record unless no fresh one of the kind you asked for remains.
-- The count of fresh phrases is exact, in `count` and after a deal.
+- The count of fresh phrases is exact, in `count` and after a deal, for the ending that you asked for.
+  A deal has repeats only when that count is 0.
 - `depends` counts exactly the phrases that use each step, puts the most needed first, and picks out
   all that tie for the most.
 - A deal is saved before it's shown. No command saves a record that lacks a phrase it read there,
@@ -88,7 +89,8 @@ The proofs stop there. These are only tested:
 - Reading your steps and options, and handing each command the right options and folder.
 - Which spellings are the same name, and that a name which is saved in the record still matches its
   step when it's read back. It's proved only that your list and your record are read by one rule.
-- Turning answers into text, including the `>` on accents, the percentages and the rows of `list`.
+- Turning answers into text, including the `>` on accents, the percentages, the rows of `list` and
+  the words in which a deal says what's left.
 - That `mark` and `unmark` do change the record, the order of repeats and of steps that tie, and how
   varied the deals are.
 - That a save survives a kill, a power cut or a failing disk, and that commands take turns with the

@@ -103,20 +103,21 @@ fn load_catalog(home: Path, options: Options) -> Catalog {
 
 fn deal(home: Path, options: Options, wanted: Positive) -> Text {
   // A hand is only shown once it's saved, and what it calls fresh wasn't in her file.
-  claim before report.dealt(source, shown, _) {
+  claim before report.dealt(source, _, shown, _) {
     last folder.save_practice(_, saved) returned _
       and every dealt in shown.fresh + shown.repeats { saved.includes(source.grid, dealt.phrase) }
   }
 
-  claim before report.dealt(source, shown, _) {
+  claim before report.dealt(source, _, shown, _) {
     last folder.read_practice returned was
       and every dealt in shown.fresh { not was.includes(source.grid, dealt.phrase) }
   }
 
   // She's told how many fresh phrases are left, or that none are, of just those that it speaks of.
-  claim before report.dealt(source, shown, _) {
+  claim before report.dealt(source, ending, shown, _) {
     last folder.read_practice returned was
-      and shown.fresh_left.value() == dealer.fresh_count(source.grid, none, was) - shown.fresh.size
+      and shown.fresh_left.value()
+        == dealer.fresh_count(source.grid, ending, was) - shown.fresh.size
       and (shown.repeats.is_empty() or shown.fresh_left.value() == 0)
   }
 
@@ -130,7 +131,7 @@ fn deal(home: Path, options: Options, wanted: Positive) -> Text {
     dealer.deal(catalog, options.ending, edit practice, wanted, seed)
   })
 
-  report.dealt(catalog, hand, options.lead)
+  report.dealt(catalog, options.ending, hand, options.lead)
 }
 
 fn mark(home: Path, catalog: Catalog, number: Nat) -> Text {

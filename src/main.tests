@@ -260,9 +260,9 @@ test "a deal keeps to the ending and the lead, whether it's fresh or not" with s
     write_file("steps.txt", with_stamp)
     options = "--beats 3/2 --ending loops --lead left"
     for footer in [
-      "Fresh phrases left: 1\n",
-      "Fresh phrases left: 0\n",
-      "No fresh phrases are left",
+      "Fresh phrases left that loop: 1\n",
+      "Fresh phrases left that loop: 0\n",
+      "No fresh phrases that loop are left",
     ] {
       dealt = run_command("deal {options}").stdout
       expect dealt.contains(footer) and dealt.contains("leaves the left foot free, so it loops")

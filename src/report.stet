@@ -106,15 +106,22 @@ pub fn most_needed(ranking: [Dependence], total: Nat) -> Text {
     + unicode.format_table(rows, [:left, :right, :right])
 }
 
-pub fn dealt(catalog: Catalog, hand: Hand, lead: Foot) -> Text {
+// The words that narrow "fresh phrases" to those that she asked for.
+table qualifier(ending: Ending?) -> Str {
+  some(:loops)    => " that loop"
+  some(:switches) => " that repeat on the other side"
+  none            => ""
+}
+
+pub fn dealt(catalog: Catalog, ending: Ending?, hand: Hand, lead: Foot) -> Text {
   proved require every numbered in hand.fresh + hand.repeats { numbered.is_true_to(catalog.grid) }
 
   var parts = hand.fresh.map(numbered => chart(catalog, numbered, lead))
   parts.push(
     if hand.repeats.is_empty() {
-      "Fresh phrases left: {amount(hand.fresh_left)}\n"
+      "Fresh phrases left{qualifier(ending)}: {amount(hand.fresh_left)}\n"
     } else {
-      "No fresh phrases are left, so here is what you've left alone the longest.\n"
+      "No fresh phrases{qualifier(ending)} are left, so here is what you've left alone the longest.\n"
     }
   )
   parts += hand.repeats.map(numbered => chart(catalog, numbered, lead))
