@@ -126,6 +126,27 @@ test "every command calls a step by her own name for it" with scenarios {
   })
 }
 
+test "a name with a comma isn't listed as two steps" with scenarios {
+  with_tool(() => {
+    write_file(
+      "steps.txt",
+      """
+        brush, back | 1   | brush | stay
+        brush       | 1/2 | brush | stay
+        back        | 1/2 | step  | stay
+        """,
+    )
+    expect run_command("list --beats 1") == printed("""
+      number  ending  fresh  steps
+           1  loops   yes    "brush, back"
+           2  loops   yes    brush, brush
+           3  loops   yes    brush, back
+           4  loops   yes    back, brush
+           5  loops   yes    back, back
+      """)
+  })
+}
+
 test "a name in the record matches whatever its case and spacing" with scenarios {
   with_tool(() => {
     write_file("steps.txt", "Maxie Ford | 4 | leap toe | shift")
