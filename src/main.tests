@@ -147,6 +147,52 @@ test "a name with a comma isn't listed as two steps" with scenarios {
   })
 }
 
+// The names in a row, as she reads it: a comma separates two, unless it's between double quotes.
+fn names_in(row: Str) -> List<Text> {
+  var names: List<Text> = [""], is_quoted = false
+  for c in row.chars {
+    match c {
+      '"' => is_quoted = not is_quoted
+      ',' if not is_quoted => names.push("")
+      else => names[names.size - 1].push_char(c)
+    }
+  }
+
+  names.map(name => "{name.trim()}")
+}
+
+table Piece    | text: Str {
+  word         | "brush"
+  other_word   | " back"
+  comma        | ","
+  spaced_comma | ", toe"
+}
+
+test "a phrase's names can be read back from its row" (first: [Piece; 3], second: [Piece; 2])
+    with scenarios {
+  names = [first.map(piece => piece.text).join(""), second.map(piece => piece.text).join("")].map(
+    name => "{name.trim()}"
+  )
+  with_tool(() => {
+    write_file("steps.txt", "{names[0]} | 2 | tap | stay\n{names[1]} | 2 | tap | stay")
+    rows = run_command("list").stdout.lines().map(row => "{row}")
+    for index in 0..4 {
+      danced = [names[index / 2], names[index % 2]]
+      expect names_in(rows[index + 1].cut_text(" yes ").1 else "") == danced
+      for command in ["mark", "unmark", "unmark"] {
+        output = run_command("{command} {index + 1}").stdout
+        expect names_in(output.lines()[0].cut(':').1 else "") == danced
+      }
+    }
+
+    // Charts and depends give each name a row, so they need no quotes.
+    for command in ["show 2", "deal -n 4", "depends"] {
+      output = run_command(command).stdout
+      expect names.all(name => output.contains(name)) and not output.has('"')
+    }
+  })
+}
+
 test "a name in the record matches whatever its case and spacing" with scenarios {
   with_tool(() => {
     write_file("steps.txt", "Maxie Ford | 4 | leap toe | shift")
