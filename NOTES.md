@@ -1,6 +1,9 @@
 # Notes
 
 ## Open questions
+- **Should a name that has a double quote be quoted too?** Here its quotes are printed as she typed
+  them, and only a comma adds more. So the two steps `"brush` and `back"` are listed just like the one
+  step `brush, back`. Quoting such names, and doubling the quotes inside, would tell them apart.
 - **Does dealing a phrase make it practiced?** Here it does, so that she types one command and
   dances. `unmark` takes back one that she skipped, and `mark` adds one that she chose herself.
 - **What meets an accent?** Here, a sound that lands exactly on its count, even in the middle of a
@@ -35,6 +38,8 @@
 - In steps.txt, any kind of space or line break counts as a plain one, and invisible characters are
   ignored. Other control characters in a step are refused.
 - A loud sound's name needs a letter or a digit. A stray mark, such as a long dash, is refused.
+- `list`, `mark` and `unmark` put double quotes around a name that has a comma. Charts and `depends`
+  don't.
 - Step names match whatever their case and spacing, in the record too, and two steps can't share one.
 - A renamed step is a new step, so its phrases are fresh, unless she renames it in the record too. A
   step that's dropped and put back keeps its history.

@@ -29,8 +29,13 @@ pub fn counts(catalog: Catalog, only: Ending?, practice: Practice) -> Text {
   unicode.format_table(rows, [:left, :right, :right])
 }
 
+// Without its quotes, a name that has a comma would read as two steps.
+fn listed_name(name: Str) -> Text {
+  if name.has(',') { "\"{name}\"" } else { name }
+}
+
 pub fn step_names(grid: Grid, phrase: [Int]) -> Text {
-  phrase.map(index => grid.moves[index].step.name).join(", ")
+  phrase.map(index => listed_name(grid.moves[index].step.name)).join(", ")
 }
 
 // A move's sounds as she wrote them, with a > on each that takes an accent.
