@@ -4,19 +4,6 @@
 - **Should a name that has a double quote be quoted too?** Here its quotes are printed as she typed
   them, and only a comma adds more. So the two steps `"brush` and `back"` are listed just like the one
   step `brush, back`. Quoting such names, and doubling the quotes inside, would tell them apart.
-- **Does dealing a phrase make it practiced?** Here it does, so that she types one command and
-  dances. `unmark` takes back one that she skipped, and `mark` adds one that she chose herself.
-- **What meets an accent?** Here, a sound that lands exactly on its count, even in the middle of a
-  step, unless she has marked that sound as too soft. Sounds may land on other counts too.
-- **May a step cross a bar line inside a phrase?** Here it may. None runs past the last bar.
-- **Can her weight be on both feet?** Here it's always on one, since the spec's steps either shift it
-  or don't. So every phrase either loops or repeats on the other side, and she may ask for one kind.
-- **Must a triplet be finished before a half comes?** Here it needn't, so a step may start on a sixth
-  of a beat, such as 2+5/6. Such phrases are counted and dealt, though they're hard to dance.
-- **Is there a largest hand?** There's none here, so a mistyped `deal -n 1000` marks 1,000 phrases as
-  practiced, and `unmark` takes back one at a time.
-- **Is a step that she redefines a new step?** Here it keeps its history as long as it keeps its
-  name, even with other sounds or another weight shift.
 
 ## Rules that must always hold
 1. Every phrase fills my bars exactly, even when triplets mix with halves.
@@ -32,6 +19,11 @@
     fresh.
 
 ## Other rules
+- Any sound that isn't soft meets an accent if it lands exactly on its count, even in the middle of a
+  step. Sounds may land on other counts too.
+- A step may cross a bar line inside a phrase. None runs past the last bar.
+- Her weight is always on one foot, so every phrase either loops or repeats on the other side.
+- A half may follow an unfinished triplet, so a step may start on a sixth of a beat, such as 2+5/6.
 - Phrases that loop have the lowest numbers. Each kind is in dictionary order, by her list of steps.
 - `--ending` narrows `count`, `deal`, `list` and `depends`. The other commands take any number.
 - A phrase and its mirror image are one phrase. The same steps begun at another point are another.
@@ -42,7 +34,8 @@
   don't.
 - Step names match whatever their case and spacing, in the record too, and two steps can't share one.
 - A renamed step is a new step, so its phrases are fresh, unless she renames it in the record too. A
-  step that's dropped and put back keeps its history.
+  step that's dropped and put back keeps its history, and so does one that's redefined under its name.
+- A hand has no largest size. All of it becomes practiced, and `unmark` takes back one at a time.
 - A deal chooses among the steps that could come next, and not evenly among all phrases, so that long
   steps come up too.
 - Once nothing is fresh, a deal says so and gives what she has left alone the longest. If she asks
@@ -57,6 +50,7 @@
   (going by the fractions as she wrote them, unreduced).
 - A phrase that's over both limits is refused for its bars. A phrase's number may have any length.
 - A phrase in the record that's beyond the limits stays there, though no command can name it.
+- An error message may cut a very long number short.
 - The exit code is 2 for a command line that can't be read, a time signature or a phrase beyond the
   limits, whatever the command, and then no file is touched. It's 1 for any other refusal, including a
   deal when no phrase fits.
