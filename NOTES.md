@@ -48,7 +48,9 @@
 - `init` never replaces a list of steps.
 - An accent outside the bars is refused, and so are lengths whose common unit overflows 64 bits
   (going by the fractions as she wrote them, unreduced).
-- A phrase that's over both limits is refused for its bars. A phrase's number may have any length.
+- A phrase that's over both limits is refused for its bars. But a `--beats` whose numbers overflow 64
+  bits is refused first, as unreadable, in a message that gives the limit of 4,000.
+- A phrase's number may have any length.
 - A phrase in the record that's beyond the limits stays there, though no command can name it.
 - An error message may cut a very long number short.
 - The exit code is 2 for a command line that can't be read, a time signature or a phrase beyond the

@@ -86,7 +86,8 @@ Proved, of every answer that's worked out, starting from your steps and options 
   unless you unmarked it, or saves over a record that it couldn't read.
 
 The proofs stop there. These are only tested:
-- Reading your steps and options, and handing each command the right options and folder.
+- Reading your steps and options, and handing each command the right options and folder. That includes
+  refusing a time signature, reading a bar such as `1+3/4`, and allowing every length up to the limits.
 - Which spellings are the same name, and that a name which is saved in the record still matches its
   step when it's read back. It's proved only that your list and your record are read by one rule.
 - Turning answers into text, including the `>` on accents, the percentages, the rows of `list` and
@@ -105,4 +106,4 @@ every run of steps.
 With 60 steps in thirds, quarters and fifths of a beat, and 32 bars, the slowest command takes about a
 second. Each unrelated fraction multiplies the work: with every length from 1/2 to 1/9, and 1/11 and
 1/13 too, counting 4 bars takes about 12 seconds and 800 MB. Memory grows with the square of the beats:
-the starter's steps need about 120 MB for the longest phrase, of 4,000 beats.
+the starter's steps need about 80 MB for the longest phrase, of 4,000 beats, and `depends` twice that.
