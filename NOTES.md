@@ -1,38 +1,43 @@
 # Notes
 
 ## Open questions
-- **Should a name that has a double quote be quoted too?** Here its quotes are printed as she typed
-  them, and only a comma adds more. So the two steps `"brush` and `back"` are listed just like the one
-  step `brush, back`. Quoting such names, and doubling the quotes inside, would tell them apart.
+- **Should the other messages mention rules.txt too?** Only a deal that finds no phrase does. When the
+  rules leave none, `show` still says "no phrase fits these bars and accents". And `unmark`'s advice
+  on a phrase that was already fresh doesn't say that the rules may have changed its number.
 
 ## Rules that must always hold
 1. Every phrase fills my bars exactly, even when triplets mix with halves.
 2. Every accent that I ask for has a sound on it.
 3. No step asks for the foot that I'm standing on, unless I defined it that way.
 4. A phrase that loops leaves my starting foot free, and one that changes sides leaves the other.
-5. The count is exact: each phrase that I could dance has one number, and each number one phrase.
+5. The count is exact: each phrase that I could dance, and that keeps my rules, has one number, and
+   each number one phrase.
 6. I'm never dealt a phrase that I've practiced while fresh ones of the kind that I asked for remain.
 7. What I've practiced is never forgotten, unless I ask for that.
 8. A bar is exactly as long as I wrote it, or the command is refused and my record is untouched.
-9. Every phrase within the limits keeps its number, and stays practiced if it was.
+9. Without rules, every phrase within the limits keeps its number, and stays practiced if it was.
 10. A deal never tells me that no fresh phrases are left while some of those that it speaks of are
     fresh.
+11. No phrase breaks one of my rules, even where its end runs into its beginning.
+12. Changing my rules never makes a practiced phrase fresh.
 
 ## Other rules
 - Any sound that isn't soft meets an accent if it lands exactly on its count, even in the middle of a
   step. Sounds may land on other counts too.
 - A step may cross a bar line inside a phrase. None runs past the last bar.
 - Her weight is always on one foot, so every phrase either loops or repeats on the other side.
-- A half may follow an unfinished triplet, so a step may start on a sixth of a beat, such as 2+5/6.
+- A half may follow an unfinished triplet, so a step may start on a sixth of a beat, such as 2+5/6,
+  unless a `starts` rule forbids it.
 - Phrases that loop have the lowest numbers. Each kind is in dictionary order, by her list of steps.
 - `--ending` narrows `count`, `deal`, `list` and `depends`. The other commands take any number.
 - A phrase and its mirror image are one phrase. The same steps begun at another point are another.
-- In steps.txt, any kind of space or line break counts as a plain one, and invisible characters are
-  ignored. Other control characters in a step are refused.
+- In steps.txt and rules.txt, any kind of space or line break counts as a plain one, and invisible
+  characters are ignored. Other control characters in a step are refused.
 - A loud sound's name needs a letter or a digit. A stray mark, such as a long dash, is refused.
 - `list`, `mark` and `unmark` put double quotes around a name that has a comma. Charts and `depends`
-  don't.
-- Step names match whatever their case and spacing, in the record too, and two steps can't share one.
+  don't. A name's own double quotes stay as she typed them.
+- Step names match whatever their case and spacing, in the record and the rules too, and two steps
+  can't share one.
 - A renamed step is a new step, so its phrases are fresh, unless she renames it in the record too. A
   step that's dropped and put back keeps its history, and so does one that's redefined under its name.
 - A hand has no largest size. All of it becomes practiced, and `unmark` takes back one at a time.
@@ -44,7 +49,16 @@
   what's left then speaks of phrases "that loop", or "that repeat on the other side".
 - A deal is saved before it's printed, so it stays practiced even if its output is lost.
 - A record that can't be read stops any command that needs it, and is never written over.
-- A steps.txt or a record that's a link out of its folder is refused.
+- A steps.txt, a rules.txt or a record that's a link out of its folder is refused. So is a rules.txt
+  that's a link to nothing.
+- A rules.txt with only blank lines and `#` lines is the same as none.
+- A bad line in rules.txt is refused with the number of the first. It's bad if it has another keyword,
+  an empty cell (even after a last `|`), no places or a bad one, a `never` with too few or too many
+  names, or a name that isn't among her steps. A place whose numbers overflow 64 bits is a bad one.
+- A bad line is reported before a phrase that's too long for a `never` rule.
+- `init` doesn't read rules.txt, and no command writes it.
+- A practiced phrase that a rule shuts out isn't dealt, even as a repeat, and keeps its place in the
+  record. To unmark it, she needs `--no-rules`.
 - `init` never replaces a list of steps.
 - An accent outside the bars is refused, and so are lengths whose common unit overflows 64 bits
   (going by the fractions as she wrote them, unreduced).
@@ -55,4 +69,4 @@
 - An error message may cut a very long number short.
 - The exit code is 2 for a command line that can't be read, a time signature or a phrase beyond the
   limits, whatever the command, and then no file is touched. It's 1 for any other refusal, including a
-  deal when no phrase fits.
+  deal when no phrase fits, and more than 128 beats with a `never` rule.
