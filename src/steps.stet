@@ -47,16 +47,21 @@ pub BadLine is Shown {
 
 // What she sees of some text: its words, with one space between them. Pasted text may have any of
 // Unicode's spaces and invisible characters. Those that are unsafe to print stay, to be refused.
-fn as_seen(text: Str) -> Text {
+pub fn as_seen(text: Str) -> Text {
   visible =
     unicode.split_where(text, c => unicode.is_default_ignorable(c) and not c.is_unsafe_to_print())
   unicode.words(visible.join("")).join(" ")
 }
 
-fn lines_as_seen(text: Str) -> List<Str> {
+pub fn lines_as_seen(text: Str) -> List<Str> {
   text.lines().flat_map(line => {
     unicode.split_where(line, c => c is '\u{b}'..='\r' | '\u{85}' | '\u{2028}' | '\u{2029}')
   })
+}
+
+pub fn is_skipped(line: Str) -> Bool {
+  seen = as_seen(line)
+  seen.is_empty() or seen.starts_with("#")
 }
 
 // Two names stand for the same step if they have the same key.
@@ -107,8 +112,7 @@ pub fn parse(text: Str) -> List<Step> {
   for index, line in lines_as_seen(text) {
     invariant steps.all_distinct(step => step.key) and every step in steps { keys.has(step.key) }
 
-    seen = as_seen(line)
-    if seen.is_empty() or seen.starts_with("#") { continue }
+    if is_skipped(line) { continue }
     step = parse_step(line) catch mistake { fail BadLine { number: index + 1, mistake } }
     if not keys.add(step.key) { fail BadLine { number: index + 1, mistake: :same_name } }
     steps.push(step)

@@ -1,0 +1,71 @@
+// What the dancer says that she can dance, with a line for each rule:
+//
+//     starts | places | any number of names
+//     never  | two or three names
+import system
+import ./beats { Beats }
+import ./steps { Step, as_seen, is_skipped, key_of, lines_as_seen }
+
+// The only places within a beat where some steps may start. They're positions in her list of steps,
+// and if there are none, it's for every step.
+pub data Starts { places: List<Beats>, steps: List<Int> }
+
+// The positions of steps that may not come straight after one another, in this order.
+pub type Ban = List<Int> where 2 <= it.size <= 3
+
+pub data Rules { starts: List<Starts> = [], bans: List<Ban> = [] }
+
+pub table Mistake | message: Str {
+  keyword         | "a rule begins with starts or never, and then a |"
+  empty_cell      | "it has an empty cell"
+  no_places       | "list the places, as in starts | 0, &"
+  place           | "a place must be 0, & or a fraction below 1, with commas between them"
+  name_count      | "never takes two or three names, with a | between them"
+  unknown_step    | "it names a step that isn't in steps.txt"
+}
+
+pub data BadRule { line: Int, mistake: Mistake }
+
+pub BadRule is Shown {
+  fn text(self) -> LogLine { "line {@line}: {system.unquoted_line(@mistake.message)}" }
+}
+
+fn parse_place(text: Str) -> Beats {
+  if text == "&" { return Beats { numerator: 1, denominator: 2 } }
+  place = Beats.read(text) else fail Mistake.place
+  if place.numerator >= place.denominator { fail Mistake.place }
+  place
+}
+
+fn find_steps(names: [Text], steps: [Step]) -> List<Int> {
+  names.map(name => {
+    key = key_of(name)
+    steps.find_where(step => step.key == key) else fail Mistake.unknown_step
+  })
+}
+
+// A line that's repeated is kept once, so that it costs nothing.
+fn Rules.add(edit self, line: Str, steps: [Step]) {
+  cells = line.split('|').map(cell => as_seen(cell))
+  if cells.any(cell => cell.is_empty()) { fail Mistake.empty_cell }
+  match cells[0].lower_ascii() {
+    "starts" => {
+      listed = cells.get(1) else fail Mistake.no_places
+      places = listed.split(',').map(place => parse_place(place.trim()))
+      @starts.push_unique(Starts { places, steps: find_steps(cells[2..], steps) })
+    }
+    "never" => @bans.push_unique(Ban.of(find_steps(cells[1..], steps)) else fail Mistake.name_count)
+    else => fail Mistake.keyword
+  }
+}
+
+// Reads all her rules. Blank lines are skipped, and so are those that begin with #.
+pub fn parse(text: Str, steps: [Step]) -> Rules {
+  var rules = Rules {}
+  for index, line in lines_as_seen(text) {
+    if is_skipped(line) { continue }
+    rules.add(line, steps) catch mistake { fail BadRule { line: index + 1, mistake } }
+  }
+
+  rules
+}
