@@ -1,4 +1,4 @@
-import ./model { World }
+import ./model { Meter, PlainRule, Stress, World, varied_steps }
 import ./samples { catalog_of, grid_of, mixed_steps }
 
 test "the counts match the model's" (world: World) {
@@ -23,10 +23,10 @@ test "a very fine grid costs no more than a coarse one" {
   expect Catalog(grid_of(near_thirds, "4")).count().decimal() == "1"
 }
 
-test "the numbers run through the model's phrases, with the loops first" (world: World) {
-  catalog = catalog_of(world)
-  loops = world.phrases(same_foot: true)
-  all = loops + world.phrases(same_foot: false)
+fn expect_the_models_numbers(world: World, rules: [PlainRule]) {
+  catalog = catalog_of(world, rules)
+  loops = world.phrases(same_foot: true, rules)
+  all = loops + world.phrases(same_foot: false, rules)
   for index, phrase in all {
     number = Nat.from_u64(u64(index + 1))
     expect catalog.phrase(number) == phrase
@@ -36,6 +36,21 @@ test "the numbers run through the model's phrases, with the loops first" (world:
 
   expect catalog.phrase(Nat.zero()) is none
   expect catalog.phrase(Nat.from_u64(u64(all.size + 1))) is none
+}
+
+test "the numbers run through the model's phrases, with the loops first" (world: World) {
+  expect_the_models_numbers(world, [])
+}
+
+test "the phrases that keep her rules are numbered without gaps" (
+  world: World,
+  rules: [PlainRule?; 4],
+) {
+  chosen = rules.filter_map(rule => rule)
+  expect_the_models_numbers(world, chosen)
+  for meter in Meter.all {
+    expect_the_models_numbers(World { choices: varied_steps, meter, stress: Stress.free }, chosen)
+  }
 }
 
 test "a run that's short, long or off the accent has no number" {

@@ -3,6 +3,7 @@
 part proofs/grid
 
 import ./beats { Accent, Beats, Count, Natural, Positive }
+import ./rules { Rules, Starts }
 import ./steps { Step }
 
 // The music that a phrase has to fit.
@@ -14,6 +15,7 @@ pub data Move {
   step: Step,
   ticks: Positive,
   strikes: List<Int>,  // How long after its start come the sounds that can carry an accent.
+  places: List<Int>?,  // How far past a beat it may start, or none if it may start anywhere.
 }
 
 pub data Grid {
@@ -104,9 +106,10 @@ spec fn Move.measures(self, step: Step, ticks_per_beat: Int) -> Bool {
     and every delay: Int { @strikes.has(delay) == is_loud_after(step, @ticks, delay) }
 }
 
-fn measure(step: Step, ticks_per_beat: Positive) -> Move {
+fn measure(step: Step, ticks_per_beat: Positive, take places: List<Int>?) -> Move {
   proved require divides(step.length.denominator * step.slots.size, ticks_per_beat)
   claim if succeeds { result.measures(step, ticks_per_beat) } else { fails :too_many_ticks }
+  claim if succeeds { result.places == old places }
 
   proof divides_its_multiple(step.length.denominator, step.slots.size)
   ticks = to_ticks(step.length, ticks_per_beat)
@@ -123,7 +126,51 @@ fn measure(step: Step, ticks_per_beat: Positive) -> Move {
     if slot is :sound(_) { strikes.push(index * (ticks / step.slots.size)) }
   }
 
-  Move { step, ticks, strikes }
+  Move { step, ticks, strikes, places }
+}
+
+// Whether each `starts` line for a step lists the place that's this many ticks past a beat.
+spec fn is_listed_by_all(lines: [Starts], step: Int, past: Int, ticks_per_beat: Int) -> Bool {
+  every line in lines {
+    if line.steps.is_empty() or line.steps.has(step) {
+      any place in line.places { is_exact(past, place, ticks_per_beat) }
+    }
+  }
+}
+
+// No step can reach a place between two ticks, so the grid isn't made finer for one.
+fn ticks_of_places(places: [Beats], ticks_per_beat: Positive) -> List<Int> {
+  claim every past: Int {
+    result.has(past) == any place in places { is_exact(past, place, ticks_per_beat) }
+  }
+
+  var ticks = List<Int>()
+  for place in places {
+    scaled = i128(place.numerator) * ticks_per_beat
+    if scaled % place.denominator == 0 { ticks.push(Int(scaled / place.denominator)) }
+  }
+
+  ticks
+}
+
+spec fn has_or_is_open(places: List<Int>?, past: Int) -> Bool {
+  if places is some(listed) { listed.has(past) } else { true }
+}
+
+fn places_for(step: Int, lines: [Starts], ticks_per_beat: Positive) -> List<Int>? {
+  claim every past: Int {
+    has_or_is_open(result, past) == is_listed_by_all(lines, step, past, ticks_per_beat)
+  }
+
+  var places: List<Int>? = none
+  for line in lines {
+    if not line.covers(step) { continue }
+    var listed = ticks_of_places(line.places, ticks_per_beat)
+    if places is some(earlier) { listed.retain(past => earlier.has(past)) }
+    places = listed
+  }
+
+  places
 }
 
 // Whether this many ticks into a bar is exactly this count.
@@ -265,8 +312,18 @@ pub spec fn Grid.lays_out(self, steps: [Step], music: Music) -> Bool {
     }
 }
 
-pub fn Grid.new(steps: [Step], music: Music) -> Grid {
-  claim if succeeds { result.lays_out(steps, music) }
+// Whether the grid asks just what her rules do.
+pub spec fn Grid.follows(self, rules: Rules) -> Bool {
+  every index, move in @moves {
+    every past: Int {
+      has_or_is_open(move.places, past)
+        == is_listed_by_all(rules.starts, index, past, @ticks_per_beat)
+    }
+  }
+}
+
+pub fn Grid.new(steps: [Step], music: Music, rules: Rules) -> Grid {
+  claim if succeeds { result.lays_out(steps, music) and result.follows(rules) }
 
   claim if fails :accent_outside(refused) {
     music.accents.has(refused) and is_outside(refused, music)
@@ -276,7 +333,11 @@ pub fn Grid.new(steps: [Step], music: Music) -> Grid {
   bar_ticks = to_ticks(music.bar, ticks_per_beat)
   length = times(bar_ticks, music.bars)
   accents = accent_ticks(music, ticks_per_beat, bar_ticks)
-  moves = steps.map(step => measure(step, ticks_per_beat))
+  var moves = List<Move>()
+  for index, step in steps {
+    moves.push(measure(step, ticks_per_beat, places_for(index, rules.starts, ticks_per_beat)))
+  }
+
   Grid { ticks_per_beat, bar_ticks, length, accents, moves }
 }
 
@@ -286,6 +347,7 @@ pub spec fn Grid.drops(self, whole: Grid, dropped: Int) -> Bool {
     and @moves == whole.moves.without(dropped)
     and @length == whole.length
     and @accents == whole.accents
+    and (@bar_ticks, @ticks_per_beat) == (whole.bar_ticks, whole.ticks_per_beat)
 }
 
 pub fn Move.shifts(self) -> Bool { @step.weight is :shift }
@@ -300,10 +362,15 @@ pub spec fn Grid.shifts_in(self, run: [Int]) -> Int {
   run.count(index => 0 <= index < @moves.size and @moves[index].step.weight is :shift)
 }
 
-// Whether a move that starts on this tick ends in time, and sounds each accent that it passes over.
+// Whether a move may start on this tick. The beats are counted afresh in each bar, as on a chart.
+spec fn Grid.may_start(self, move: Move, start: Int) -> Bool {
+  has_or_is_open(move.places, start % @bar_ticks % @ticks_per_beat)
+}
+
+// Whether a move may start on this tick, ends in time, and sounds each accent that it passes over.
 pub spec fn Grid.allows(self, move: Move, start: Int) -> Bool {
   opaque
-  start + move.ticks <= @length and every accent in @accents {
+  @may_start(move, start) and start + move.ticks <= @length and every accent in @accents {
     if start <= accent < start + move.ticks {
       any delay in move.strikes { start + delay == accent }
     }
@@ -392,6 +459,10 @@ pub fn Grid.fits(self, move: Move, start: Natural) -> Bool {
   claim result == @allows(move, start)
 
   if move.ticks > @length - start { return false }
+  if move.places is some(places) and not places.has(start % @bar_ticks % @ticks_per_beat) {
+    return false
+  }
+
   for index in @accents.partition_point(accent => accent < start)..@accents.size {
     delay = @accents[index] - start
     if delay >= move.ticks { break }

@@ -41,3 +41,19 @@ test "counting starts again at each bar line" {
   expect [0, 3, 20, 21, 29].map(tick => "{grid.bar_at(tick)}:{grid.count_at(tick)}")
     == ["1:1", "1:1&", "1:4+1/3", "2:1", "2:2+1/3"]
 }
+
+test "a step starts only where all its lines agree, by the count in its bar" {
+  rules = "starts | 0, 1/3, 2/4\nstarts | 0, &, 2/3 | hop"
+  grid = grid_of(mixed_steps, "3/2", bars: 2, rules: rules)
+  start = each(0..15)
+
+  // A beat has 6 ticks, and the second bar begins on tick 9.
+  expect grid.fits(grid.moves[0], start) == [0, 2, 3, 6, 8, 9, 11, 12].has(start)
+  expect grid.fits(grid.moves[2], start) == [0, 3, 6, 9, 12].has(start)
+}
+
+test "a place that no step reaches is harmless, however fine it is" {
+  most = Int.max_value()
+  grid = grid_of(mixed_steps, "4", rules: "starts | 1/7, {most - 1}/{most}, {most / 2}/{most - 1}")
+  expect grid.ticks_per_beat == 6 and grid.moves.all(move => move.places == [3])
+}

@@ -13,6 +13,7 @@ import ./footwork { Foot }
 import ./grid { Grid, Music, Phrase }
 import ./practice { Practice, spell, spells }
 import ./report
+import ./rules { Rules }
 
 // No command saves a record that it hasn't read, or that lacks a phrase which she didn't unmark.
 claim before folder.save_practice(_, now) {
@@ -25,7 +26,7 @@ claim never uses Practice.forget except [unmark]
 claim never uses files except [files.read, io.lock, folder.create, folder.save_practice]
 
 // No command counts a phrase of more than 1,000 bars, or of more than 4,000 beats.
-claim before Grid.new(_, music) {
+claim before Grid.new(_, music, _) {
   music.bars <= 1000 and music.bars * music.bar.numerator <= 4000 * music.bar.denominator
 }
 
@@ -98,7 +99,7 @@ fn load_catalog(home: Path, options: Options) -> Catalog {
 
   accents = options.accents.flat_map(given => given.items)
   music = Music { bar: options.beats.length, bars: options.bars.count, accents }
-  Catalog(Grid(folder.read_steps(home), music))
+  Catalog(Grid(folder.read_steps(home), music, Rules {}))
 }
 
 fn deal(home: Path, options: Options, wanted: Positive) -> Text {

@@ -60,6 +60,57 @@ pub fn World.step_list(self) -> Text {
   text
 }
 
+// Times since the last beat. No step ever starts on a seventh.
+pub table Places | text: Str               | times: [Int] {
+  on_beat        | "0"                     | [0]
+  straight       | "0, &"                  | [0, 18]
+  swung          | "0/5, 2/6, 2/3"         | [0, 12, 24]
+  no_sixths      | "0, 1/3, 2/4, 2/3, 1/7" | [0, 12, 18, 24]
+  off_beat       | "1/6, 1/3, &, 2/3, 5/6" | [6, 12, 18, 24, 30]
+}
+
+// A rule names steps by numbers, which go round and round her list.
+pub type PlainRule = starts(Places, [u8?; 2])
+
+fn World.named(self, rule: PlainRule) -> List<Int> {
+  picks = match rule {
+    :starts(_, names) => names.filter_map(name => name)
+  }
+
+  picks.map(pick => Int(pick) % @steps().size)
+}
+
+pub fn World.rule_list(self, rules: [PlainRule]) -> Text {
+  if @steps().is_empty() { return "" }
+  var text = ""
+  for rule in rules {
+    text.add(match rule {
+      :starts(places, _) => "starts | {places.text}"
+    })
+
+    for index in @named(rule) { text.add(" | s{index}") }
+    text.add("\n")
+  }
+
+  text
+}
+
+fn World.keeps(self, rule: PlainRule, run: [Int]) -> Bool {
+  named = @named(rule)
+  match rule {
+    :starts(places, _) => {
+      var now = 0
+      for index in run {
+        is_listed = places.times.has(now % @meter.bar_time % 36)
+        if not is_listed and (named.is_empty() or named.has(index)) { return false }
+        now += @steps()[index].length.time
+      }
+
+      true
+    }
+  }
+}
+
 // Every run of steps that lasts just this long, in dictionary order.
 fn runs(steps: [PlainStep], time: Int) -> List<List<Int>> {
   if time < 0 { return [] }
@@ -90,11 +141,13 @@ fn World.meets_accents(self, danced: [PlainStep]) -> Bool {
 }
 
 // The phrases that leave the same foot free, or those that don't.
-pub fn World.phrases(self, same_foot: Bool) -> List<List<Int>> {
+pub fn World.phrases(self, same_foot: Bool, rules: [PlainRule] = []) -> List<List<Int>> {
   steps = @steps()
   runs(steps, @meter.bars * @meter.bar_time).filter(run => {
     danced = run.map(index => steps[index])
-    (danced.count(step => step.shifts) % 2 == 0) == same_foot and @meets_accents(danced)
+    (danced.count(step => step.shifts) % 2 == 0) == same_foot
+      and @meets_accents(danced)
+      and rules.all(rule => @keeps(rule, run))
   })
 }
 

@@ -10,6 +10,8 @@ import ./steps { Step, as_seen, is_skipped, key_of, lines_as_seen }
 // and if there are none, it's for every step.
 pub data Starts { places: List<Beats>, steps: List<Int> }
 
+pub fn Starts.covers(self, step: Int) -> Bool { @steps.is_empty() or @steps.has(step) }
+
 // The positions of steps that may not come straight after one another, in this order.
 pub type Ban = List<Int> where 2 <= it.size <= 3
 
