@@ -16,8 +16,9 @@ spec fn use_count(grid: Grid, index: Int, ending: Ending?) -> Int {
 fn phrases_using(catalog: Catalog, index: Int, ending: Ending?) -> Nat {
   claim result.value() == use_count(catalog.grid, index, ending)
 
+  // The move stays in the list with nowhere to start, since rules know the moves by position.
   var without = catalog.grid
-  _ = without.moves.remove(index)
+  without.moves[index].places = []
   proof dropping_a_move_keeps_the_rest(catalog.grid, without, index, ending)
   proof phrases_are_listed_by_number(catalog.grid, ending)
   left = Catalog(without).count(ending)

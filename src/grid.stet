@@ -341,10 +341,13 @@ pub fn Grid.new(steps: [Step], music: Music, rules: Rules) -> Grid {
   Grid { ticks_per_beat, bar_ticks, length, accents, moves }
 }
 
-// Whether this is the same music as another grid's, with the move at one position left out.
+// Whether this is the same as another grid, but that the move at one position can start nowhere.
 pub spec fn Grid.drops(self, whole: Grid, dropped: Int) -> Bool {
   0 <= dropped < whole.moves.size
-    and @moves == whole.moves.without(dropped)
+    and @moves.size == whole.moves.size
+    and (every index, move in whole.moves {
+      @moves[index] == if index == dropped { Move { ..move, places: [] } } else { move }
+    })
     and @length == whole.length
     and @accents == whole.accents
     and (@bar_ticks, @ticks_per_beat) == (whole.bar_ticks, whole.ticks_per_beat)

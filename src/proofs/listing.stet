@@ -100,8 +100,7 @@ proof fn earlier_completions_without(
   decreases (grid.length - grid.ticks_in(opening), position)
 
   spec tick = grid.ticks_in(opening)
-  spec kept = if position > dropped { position - 1 } else { position }
-  spec left = earlier_ways(without, kept, tick, still_needed(grid, opening, ending))
+  spec left = earlier_ways(without, position, tick, still_needed(grid, opening, ending))
   claim earlier_completions(grid, position, opening, ending)
       .count(phrase => not phrase.has(dropped))
     == if opening.has(dropped) { 0 } else { left }
@@ -113,6 +112,7 @@ proof fn earlier_completions_without(
 
     // The phrases that go on with the dropped move all use it. Any other move is in both grids.
     completions_without(grid, without, dropped, opening + [index], ending)
-    prove without.allows(grid.moves[index], tick) == grid.allows(grid.moves[index], tick)
+    prove without.allows(without.moves[index], tick)
+      == (index != dropped and grid.allows(grid.moves[index], tick))
   }
 }
