@@ -1,0 +1,108 @@
+// Follows a run of steps one at a time, to tell whether it keeps her `never` rules when it's danced
+// round and round. That depends only on the run's first two steps and its last two, and of those
+// only on the ones that a rule could still use. So runs fall into a few states, which can be
+// counted.
+import ./rules { Ban }
+
+// Whether a ban's steps come one after another from this position, going round as often as it
+// takes.
+spec fn comes_at(ban: Ban, run: [Int], start: Int) -> Bool {
+  run.size > 0 and every offset, step in ban { run[(start + offset).floor_mod(run.size)] == step }
+}
+
+// What it means to keep her `never` rules.
+pub spec fn avoids(run: [Int], bans: [Ban]) -> Bool {
+  every ban in bans {
+    every start in 0..run.size { not comes_at(ban, run, start) }
+  }
+}
+
+// Two steps in a row. Each is none if it can make no difference.
+data Pair { earlier: Int?, later: Int? }
+
+// All that has to be remembered of a run. Without bans that's nothing, however long it is.
+type Memory = nothing | one(Int) | ends(head: Pair, tail: Pair) | broken
+
+// Whether the last of three steps in a row completes a ban.
+fn completes(bans: [Ban], a: Int?, b: Int?, c: Int?) -> Bool {
+  bans.any(ban => {
+    if ban.size == 2 {
+      b == ban[0] and c == ban[1]
+    } else {
+      a == ban[0] and b == ban[1] and c == ban[2]
+    }
+  })
+}
+
+// Keeps as much of a run's first two steps as could finish a ban.
+fn head_of(bans: [Ban], first: Int, second: Int) -> Pair {
+  if bans.any(ban => ban.size == 3 and ban[1] == first and ban[2] == second) {
+    return Pair { earlier: first, later: second }
+  }
+
+  Pair { earlier: if bans.any(ban => ban.last() == first) { first } else { none }, later: none }
+}
+
+// Keeps as much of a run's last two steps as could begin a ban.
+fn tail_of(bans: [Ban], before: Int?, last: Int) -> Pair {
+  if bans.any(ban => ban.size == 3 and before == ban[0] and ban[1] == last) {
+    return Pair { earlier: before, later: last }
+  }
+
+  Pair { earlier: none, later: if bans.any(ban => ban[0] == last) { last } else { none } }
+}
+
+fn Memory.after(self, bans: [Ban], step: Int) -> Memory {
+  match self {
+    :nothing => if bans.is_empty() { :nothing } else { :one(step) }
+    :one(first) if completes(bans, none, first, step) => :broken
+    :one(first) => :ends(head_of(bans, first, step), tail_of(bans, first, step))
+    :ends(_, tail) if completes(bans, tail.earlier, tail.later, step) => :broken
+    :ends(head, tail) => :ends(head, tail_of(bans, tail.later, step))
+    :broken => :broken
+  }
+}
+
+// Whether the run keeps the rules if it ends here, and goes on into its own beginning.
+fn Memory.closes(self, bans: [Ban]) -> Bool {
+  match self {
+    :nothing => true
+    :one(step) => not completes(bans, step, step, step)
+    :ends(head, tail) => not completes(bans, tail.earlier, tail.later, head.earlier)
+      and not completes(bans, tail.later, head.earlier, head.later)
+    :broken => false
+  }
+}
+
+// A memory's position among those that can come up. A run begins in state 0.
+pub type State = Int where it >= 0
+
+// The state that each step leads to from each state, worked out once.
+pub type Order {
+  pub readonly bans: List<Ban>,
+  pub readonly step_count: Size,
+  memories: List<Memory>,
+  next: List<List<State>>,
+}
+
+pub fn Order.new(take bans: List<Ban>, step_count: Size) -> Order {
+  var memories: List<Memory> = [:nothing], next = List<List<State>>()
+  var states = Map<Memory, State>.of_pairs([(Memory.nothing, 0)])
+  while next.size < memories.size {
+    var row = List<State>()
+    for step in 0..step_count {
+      memory = memories[next.size].after(bans, step)
+      state = states.get_or_insert(memory, memories.size)
+      if state == memories.size { memories.push(memory) }
+      row.push(state)
+    }
+
+    next.push(row)
+  }
+
+  Order { bans, step_count, memories, next }
+}
+
+pub fn Order.after(self, state: State, step: Int) -> State { @next[state][step] }
+
+pub fn Order.closes(self, state: State) -> Bool { @memories[state].closes(@bans) }
