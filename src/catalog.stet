@@ -1,12 +1,13 @@
 // Counts and numbers the phrases that fit a grid, without listing them. There are far too many for
-// that, but the ways to finish a phrase depend only on the tick that it has reached and on which
-// foot is free.
+// that, but the ways to finish a phrase depend only on the tick that it has reached, on which foot
+// is free, and on the state that her `never` rules have it in.
 part proofs/catalog, proofs/listing
 
 import big { Nat }
 import random { Rng }
 import ./beats { Natural }
 import ./grid { Grid, Move, Phrase }
+import ./order { State }
 
 // Steps loop if they leave free the foot that was free before them. Otherwise they switch, and can
 // be repeated on the other side.
@@ -28,14 +29,14 @@ pub spec fn number_of(grid: Grid, phrase: [Int]) -> Int {
 }
 
 pub spec fn lowest_number(grid: Grid, ending: Ending?) -> Int {
-  if ending == :switches { 1 + ways(grid, 0, :loops) } else { 1 }
+  if ending == :switches { 1 + ways(grid, 0, 0, :loops) } else { 1 }
 }
 
 pub spec fn phrase_count(grid: Grid, ending: Ending?) -> Int {
   if ending is some(chosen) {
-    ways(grid, 0, chosen)
+    ways(grid, 0, 0, chosen)
   } else {
-    ways(grid, 0, :loops) + ways(grid, 0, :switches)
+    ways(grid, 0, 0, :loops) + ways(grid, 0, 0, :switches)
   }
 }
 
@@ -110,67 +111,81 @@ pub proof fn dropping_a_move_keeps_the_rest(
   completions_without(grid, without, dropped, [], :switches)
 }
 
-// How many ways there are to dance from some tick to the end.
+// How far a run of moves has got.
+data Point { tick: Natural = 0, state: State = 0 }
+
+fn Point.after(self, grid: Grid, index: Int) -> Point {
+  Point { tick: @tick + grid.moves[index].ticks, state: grid.order.after(@state, index) }
+}
+
+// How many ways there are to dance from some point to the end.
 data Ways { loops: Nat, switches: Nat }
 
-pub type Catalog { pub readonly grid: Grid, ways_by_tick: Map<Int, Ways> = Map() }
-  claim every tick, known in @ways_by_tick {
-    known.loops.value() == ways(@grid, tick, :loops)
-      and known.switches.value() == ways(@grid, tick, :switches)
+pub type Catalog { pub readonly grid: Grid, ways_by_point: Map<Point, Ways> = Map() }
+  claim every point, known in @ways_by_point {
+    known.loops.value() == ways(@grid, point.tick, point.state, :loops)
+      and known.switches.value() == ways(@grid, point.tick, point.state, :switches)
   }
 
-// The ticks that some run of steps ends on, in order. On a fine grid, most ticks aren't among them.
-fn reachable_ticks(grid: Grid) -> List<Natural> {
-  var seen = Set<Natural>.of([0]), waiting: List<Natural> = [0]
-  while waiting.pop() is some(tick) {
-    for move in grid.moves {
-      if grid.fits(move, tick) and seen.add(tick + move.ticks) { waiting.push(tick + move.ticks) }
+// The points that some run of steps ends on, by tick. On a fine grid, most ticks have none.
+fn reachable_points(grid: Grid) -> List<Point> {
+  var seen = Set.of([Point {}]), waiting: List<Point> = [Point {}]
+  while waiting.pop() is some(point) {
+    for index, move in grid.moves {
+      if not grid.fits(move, point.tick) { continue }
+      next = point.after(grid, index)
+      if seen.add(next) { waiting.push(next) }
     }
   }
 
-  seen.keys().sorted()
+  var points = seen.keys()
+  points.sort_by_int(point => point.tick)
+  points
 }
 
 pub fn Catalog.new(take grid: Grid) -> Catalog {
   claim result.grid == old grid
 
-  ticks = reachable_ticks(grid)
+  points = reachable_points(grid)
   var catalog = Catalog { grid }
-  for tick in reverse ticks { catalog.add_tick(tick) }
+  for point in reverse points { catalog.add_point(point) }
   catalog
 }
 
-// Every later tick that can be reached has to be in the table already.
-fn Catalog.add_tick(edit self, tick: Natural) {
-  known = if tick == @grid.length {
-    Ways { loops: Nat.from_u64(1), switches: Nat.zero() }
+// Every later point that can be reached has to be in the table already.
+fn Catalog.add_point(edit self, point: Point) {
+  known = if point.tick == @grid.length {
+    Ways {
+      loops: Nat.from_u64(if @grid.order.closes(point.state) { 1 } else { 0 }),
+      switches: Nat.zero(),
+    }
   } else {
     Ways {
-      loops: @ways_before(@grid.moves.size, tick, :loops),
-      switches: @ways_before(@grid.moves.size, tick, :switches),
+      loops: @ways_before(@grid.moves.size, point, :loops),
+      switches: @ways_before(@grid.moves.size, point, :switches),
     }
   }
 
-  @ways_by_tick[tick] = known
+  @ways_by_point[point] = known
 }
 
-fn Catalog.ways_from(self, tick: Natural, ending: Ending) -> read Nat {
-  claim result.value() == ways(@grid, tick, ending)
+fn Catalog.ways_from(self, point: Point, ending: Ending) -> read Nat {
+  claim result.value() == ways(@grid, point.tick, point.state, ending)
 
-  known = @ways_by_tick.get(tick) else panic("every tick that can be reached is in the table")
+  known = @ways_by_point.get(point) else panic("every point that can be reached is in the table")
   if ending is :loops { known.loops } else { known.switches }
 }
 
 // The ways to finish whose next move comes before this position in the list.
-fn Catalog.ways_before(self, position: Natural, tick: Natural, ending: Ending) -> Nat {
+fn Catalog.ways_before(self, position: Natural, point: Point, ending: Ending) -> Nat {
   require position <= @grid.moves.size
-  claim result.value() == earlier_ways(@grid, position, tick, ending)
+  claim result.value() == earlier_ways(@grid, position, point.tick, point.state, ending)
 
   var total = Nat.zero()
   for index in 0..position {
     move = @grid.moves[index]
-    if @grid.fits(move, tick) {
-      total = total.add(@ways_from(tick + move.ticks, ending.after(move)))
+    if @grid.fits(move, point.tick) {
+      total = total.add(@ways_from(point.after(@grid, index), ending.after(move)))
     }
   }
 
@@ -181,8 +196,8 @@ fn Catalog.ways_before(self, position: Natural, tick: Natural, ending: Ending) -
 pub fn Catalog.count(self, ending: Ending? = none) -> Nat {
   claim result.value() == phrase_count(@grid, ending)
 
-  if ending is some(chosen) { return @ways_from(0, chosen) }
-  @ways_from(0, :loops).add(@ways_from(0, :switches))
+  if ending is some(chosen) { return @ways_from(Point {}, chosen) }
+  @ways_from(Point {}, :loops).add(@ways_from(Point {}, :switches))
 }
 
 // The phrases that loop are numbered from 1, and those that switch follow them. So a number means
@@ -211,20 +226,20 @@ pub fn Catalog.ending_of(self, phrase: [Int]) -> Ending {
 
 // Finds the next move of the way to finish that has `earlier` others before it. That is left as the
 // number of earlier ways that begin with the same move.
-fn Catalog.next_move(self, tick: Natural, ending: Ending, edit earlier: Nat) -> Int {
-  claim 0 <= result < @grid.moves.size and @grid.allows(@grid.moves[result], tick)
-  claim (old earlier).value() == earlier_ways(@grid, result, tick, ending) + earlier.value()
-  claim earlier.value()
-    < ways(@grid, tick + @grid.moves[result].ticks, ending.after(@grid.moves[result]))
+fn Catalog.next_move(self, point: Point, ending: Ending, edit earlier: Nat) -> Int {
+  claim 0 <= result < @grid.moves.size and @grid.allows(@grid.moves[result], point.tick)
+  claim (old earlier).value()
+    == earlier_ways(@grid, result, point.tick, point.state, ending) + earlier.value()
+  claim earlier.value() < ways_after(@grid, result, point.tick, point.state, ending)
 
   for index, move in @grid.moves {
-    if @grid.fits(move, tick) {
-      earlier =
-        earlier.checked_sub(@ways_from(tick + move.ticks, ending.after(move))) else return index
+    if @grid.fits(move, point.tick) {
+      earlier = earlier.checked_sub(@ways_from(point.after(@grid, index), ending.after(move)))
+        else return index
     }
   }
 
-  panic("a tick's ways are the sum of its moves' ways")
+  panic("a point's ways are the sum of its moves' ways")
 }
 
 // The phrase with this number. Those with the same ending are in dictionary order, by her list.
@@ -238,72 +253,73 @@ pub fn Catalog.phrase(self, number: Nat) -> Phrase? {
   var earlier = try number.checked_sub(@first_number(ending))
   if earlier.compare(@count(ending)) >= 0 { return none }
 
-  var phrase = Phrase(), tick: Natural = 0, rest = ending
-  while tick < @grid.length {
-    invariant @grid.is_opening(phrase) and tick == @grid.ticks_in(phrase)
+  var phrase = Phrase(), point = Point {}, rest = ending
+  while point.tick < @grid.length {
+    invariant @grid.is_opening(phrase) and point.is_end_of(@grid, phrase)
     invariant rest == still_needed(@grid, phrase, ending)
-      and earlier.value() < ways(@grid, tick, rest)
+      and earlier.value() < ways(@grid, point.tick, point.state, rest)
     invariant number.value()
       == lowest_number(@grid, ending) + block_start(@grid, phrase, ending) + earlier.value()
 
-    index = @next_move(tick, rest, edit earlier)
+    index = @next_move(point, rest, edit earlier)
     proof one_more_move(@grid, phrase, index, ending)
     phrase.push(index)
-    tick += @grid.moves[index].ticks
+    point = point.after(@grid, index)
     rest = rest.after(@grid.moves[index])
   }
 
   phrase
 }
 
-// The number of this run of moves, or none if it doesn't fill the bars and sound the accents.
+// The number of this run of moves, or none if it isn't a phrase.
 pub fn Catalog.number(self, phrase: [Int]) -> Nat? {
   require every index in phrase { 0 <= index < @grid.moves.size }
   claim (result is not none) == @grid.is_phrase(phrase)
   claim if result is some(found) { found.value() == number_of(@grid, phrase) }
 
   ending = @ending_of(phrase)
-  var number = @first_number(ending), tick: Natural = 0, rest = ending
+  var number = @first_number(ending), point = Point {}, rest = ending
   for at, index in phrase {
-    invariant @grid.is_opening(phrase[..at]) and tick == @grid.ticks_in(phrase[..at])
+    invariant @grid.is_opening(phrase[..at]) and point.is_end_of(@grid, phrase[..at])
     invariant rest == still_needed(@grid, phrase[..at], ending)
     invariant number.value()
       == lowest_number(@grid, ending) + block_start(@grid, phrase[..at], ending)
 
     proof openings_nest(@grid, phrase, at + 1)
     move = @grid.moves[index]
-    if not @grid.fits(move, tick) { return none }
-    number = number.add(@ways_before(index, tick, rest))
-    tick += move.ticks
+    if not @grid.fits(move, point.tick) { return none }
+    number = number.add(@ways_before(index, point, rest))
+    point = point.after(@grid, index)
     rest = rest.after(move)
   }
 
-  if tick == @grid.length { number } else { none }
+  if point.tick == @grid.length and @grid.order.closes(point.state) { number } else { none }
 }
 
 // Makes up a phrase, choosing each move evenly from those that leave some way to finish.
 pub fn Catalog.wander(self, ending: Ending, edit rng: Rng) -> Phrase {
   claim ending_by_shifts(@grid, result) == ending
 
-  var phrase = Phrase(), tick: Natural = 0, rest = ending
-  while tick < @grid.length {
+  var phrase = Phrase(), point = Point {}, rest = ending
+  while point.tick < @grid.length {
     invariant rest == still_needed(@grid, phrase, ending)
-      and (tick == 0 or ways(@grid, tick, rest) > 0)
+      and (point.tick == 0 or ways(@grid, point.tick, point.state, rest) > 0)
 
     var open = List<Int>()
     for index, move in @grid.moves {
       invariant every i in open {
-        0 <= i < index and ways(@grid, tick + @grid.moves[i].ticks, rest.after(@grid.moves[i])) > 0
+        0 <= i < index and ways_after(@grid, i, point.tick, point.state, rest) > 0
       }
 
-      if @grid.fits(move, tick) and not @ways_from(tick + move.ticks, rest.after(move)).is_zero() {
+      if @grid.fits(move, point.tick)
+          and not @ways_from(point.after(@grid, index), rest.after(move)).is_zero() {
         open.push(index)
       }
     }
 
     chosen = rng.choice(open) else panic("some phrase has this ending")
     phrase.push(chosen)
-    tick += @grid.moves[chosen].ticks
+    point = point.after(@grid, chosen)
     rest = rest.after(@grid.moves[chosen])
   }
 

@@ -65,3 +65,18 @@ test "a huge number leads to a phrase, and back" (digits: [u8; 12]) {
   number = Nat.from_bytes(digits).add(Nat.from_u64(1))
   expect catalog.phrase(number) is some(phrase) and catalog.number(phrase) == number
 }
+
+test "a run that breaks a rule has no number, even if only its end meets its beginning" {
+  catalog = Catalog(grid_of(mixed_steps, "1", rules: "never | hop | shuffle"))
+  expect catalog.number([2, 1]) is none and catalog.number([1, 2]) is none
+  expect catalog.number([2, 2, 2]) == Nat.from_u64(2)
+}
+
+test "rings without two toes in a row are counted by the Lucas numbers" {
+  steps = "toe | 1 | toe | stay\nheel | 1 | heel | stay"
+  var lucas = (Nat.from_u64(2), Nat.from_u64(1))
+  for beats in 1..=128 {
+    lucas = (lucas.1, lucas.0.add(lucas.1))
+    expect Catalog(grid_of(steps, "{beats}", rules: "never | toe | toe")).count() == lucas.0
+  }
+}

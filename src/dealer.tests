@@ -1,13 +1,13 @@
-import ./model { World }
+import ./model { Meter, PlainRule, Stress, World, varied_steps }
 import ./samples { catalog_of, grid_of, mixed_steps }
 
 type HandSize = Int where 1 <= it <= 12
 data Session { ending: Ending?, wanted: HandSize, seed: Int }
 
-test "fresh phrases come first, and then the stalest" (world: World, sessions: [Session; 5]) {
-  catalog = catalog_of(world)
-  loops = world.phrases(same_foot: true)
-  switches = world.phrases(same_foot: false)
+fn expect_the_models_deals(world: World, rules: [PlainRule], sessions: [Session]) {
+  catalog = catalog_of(world, rules)
+  loops = world.phrases(same_foot: true, rules)
+  switches = world.phrases(same_foot: false, rules)
   var practice = Practice(), danced = List<Phrase>()
   for session in sessions {
     allowed = Set.of(match session.ending {
@@ -32,6 +32,19 @@ test "fresh phrases come first, and then the stalest" (world: World, sessions: [
     expect repeats == stale.first_items(session.wanted - hand.fresh.size)
     danced = danced.filter(phrase => not repeats.has(phrase)) + repeats
   }
+}
+
+test "fresh phrases come first, and then the stalest" (world: World, sessions: [Session; 5]) {
+  expect_the_models_deals(world, [], sessions)
+}
+
+test "only phrases that keep her rules are dealt" (
+  meter: Meter,
+  rules: [PlainRule?; 4],
+  sessions: [Session; 5],
+) {
+  world = World { choices: varied_steps, meter, stress: Stress.free }
+  expect_the_models_deals(world, rules.filter_map(rule => rule), sessions)
 }
 
 fn deal_all_fresh(catalog: Catalog, edit practice: Practice) -> List<Text> {

@@ -3,6 +3,7 @@
 part proofs/grid
 
 import ./beats { Accent, Beats, Count, Natural, Positive }
+import ./order { Order, avoids }
 import ./rules { Rules, Starts }
 import ./steps { Step }
 
@@ -24,7 +25,11 @@ pub data Grid {
   length: Positive,
   accents: List<Int>,  // Ticks since the start of the phrase.
   moves: List<Move>,
-} where accents.is_sorted(), every accent in accents { 0 <= accent < length }
+  order: Order,  // Which moves may follow which.
+}
+  where accents.is_sorted(),
+    order.step_count == moves.size,
+    every accent in accents { 0 <= accent < length }
 
 // Positions in a grid's `moves`, in the order that they're danced.
 pub type Phrase = List<Int>
@@ -314,7 +319,7 @@ pub spec fn Grid.lays_out(self, steps: [Step], music: Music) -> Bool {
 
 // Whether the grid asks just what her rules do.
 pub spec fn Grid.follows(self, rules: Rules) -> Bool {
-  every index, move in @moves {
+  @order.bans == rules.bans and every index, move in @moves {
     every past: Int {
       has_or_is_open(move.places, past)
         == is_listed_by_all(rules.starts, index, past, @ticks_per_beat)
@@ -338,7 +343,7 @@ pub fn Grid.new(steps: [Step], music: Music, rules: Rules) -> Grid {
     moves.push(measure(step, ticks_per_beat, places_for(index, rules.starts, ticks_per_beat)))
   }
 
-  Grid { ticks_per_beat, bar_ticks, length, accents, moves }
+  Grid { ticks_per_beat, bar_ticks, length, accents, moves, order: Order(rules.bans, steps.size) }
 }
 
 // Whether this is the same as another grid, but that the move at one position can start nowhere.
@@ -350,6 +355,7 @@ pub spec fn Grid.drops(self, whole: Grid, dropped: Int) -> Bool {
     })
     and @length == whole.length
     and @accents == whole.accents
+    and @order == whole.order
     and (@bar_ticks, @ticks_per_beat) == (whole.bar_ticks, whole.ticks_per_beat)
 }
 
@@ -391,9 +397,10 @@ pub spec fn Grid.is_opening(self, run: [Int]) -> Bool {
   @is_opening(before) and 0 <= last < @moves.size and @allows(@moves[last], @ticks_in(before))
 }
 
-// What it means to fit the music. The counts and the deals are proved against this.
+// What it means to fit the music and keep her rules. The counts and the deals are proved against
+// this.
 pub spec fn Grid.is_phrase(self, run: [Int]) -> Bool {
-  @is_opening(run) and @ticks_in(run) == @length
+  @is_opening(run) and @ticks_in(run) == @length and avoids(run, @order.bans)
 }
 
 // Whether a run makes a loud sound exactly on this tick. It goes by the sounds that she listed, and

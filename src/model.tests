@@ -70,11 +70,12 @@ pub table Places | text: Str               | times: [Int] {
 }
 
 // A rule names steps by numbers, which go round and round her list.
-pub type PlainRule = starts(Places, [u8?; 2])
+pub type PlainRule = starts(Places, [u8?; 2]) | ban(u8, u8, u8?)
 
 fn World.named(self, rule: PlainRule) -> List<Int> {
   picks = match rule {
     :starts(_, names) => names.filter_map(name => name)
+    :ban(first, second, third) => [some(first), some(second), third].filter_map(name => name)
   }
 
   picks.map(pick => Int(pick) % @steps().size)
@@ -86,6 +87,7 @@ pub fn World.rule_list(self, rules: [PlainRule]) -> Text {
   for rule in rules {
     text.add(match rule {
       :starts(places, _) => "starts | {places.text}"
+      :ban(_, _, _) => "never"
     })
 
     for index in @named(rule) { text.add(" | s{index}") }
@@ -104,6 +106,14 @@ fn World.keeps(self, rule: PlainRule, run: [Int]) -> Bool {
         is_listed = places.times.has(now % @meter.bar_time % 36)
         if not is_listed and (named.is_empty() or named.has(index)) { return false }
         now += @steps()[index].length.time
+      }
+
+      true
+    }
+    :ban(_, _, _) => {
+      rounds = run + run + run
+      for at in 0..run.size {
+        if rounds[at..at + named.size] == named { return false }
       }
 
       true

@@ -103,6 +103,27 @@ pub fn Order.new(take bans: List<Ban>, step_count: Size) -> Order {
   Order { bans, step_count, memories, next }
 }
 
-pub fn Order.after(self, state: State, step: Int) -> State { @next[state][step] }
+pub spec fn Order.leads_to(self, state: Int, step: Int) -> Int {
+  @next.get(state)?.get(step) else 0
+}
 
-pub fn Order.closes(self, state: State) -> Bool { @memories[state].closes(@bans) }
+pub spec fn Order.state_of(self, run: [Int]) -> Int {
+  last = run.last() else return 0
+  @leads_to(@state_of(run[..run.size - 1]), last)
+}
+
+pub spec fn Order.may_end_in(self, state: Int) -> Bool {
+  @memories.get(state) is some(memory) and memory.closes(@bans)
+}
+
+pub fn Order.after(self, state: State, step: Int) -> State {
+  claim result == @leads_to(state, step)
+
+  @next[state][step]
+}
+
+pub fn Order.closes(self, state: State) -> Bool {
+  claim result == @may_end_in(state)
+
+  @memories[state].closes(@bans)
+}

@@ -2,26 +2,47 @@
 // a block of numbers to themselves, which each further move narrows, until a single number is left.
 part of catalog
 
-// The ways to finish from a tick, and those whose next move comes before a position in the list.
-spec fn ways(grid: Grid, tick: Int, ending: Ending) -> Int {
+// The ways to finish from a tick and a state, and those whose next move comes before a position
+// in the list.
+spec fn ways(grid: Grid, tick: Int, state: Int, ending: Ending) -> Int {
   decreases (grid.length - tick, grid.moves.size + 1)
   claim result >= 0
 
   if tick >= grid.length {
-    return if tick == grid.length and ending is :loops { 1 } else { 0 }
+    return if tick == grid.length and grid.order.may_end_in(state) and ending is :loops {
+      1
+    } else {
+      0
+    }
   }
 
-  earlier_ways(grid, grid.moves.size, tick, ending)
+  earlier_ways(grid, grid.moves.size, tick, state, ending)
 }
 
-spec fn earlier_ways(grid: Grid, position: Int, tick: Int, ending: Ending) -> Int {
+spec fn earlier_ways(grid: Grid, position: Int, tick: Int, state: Int, ending: Ending) -> Int {
   decreases (grid.length - tick, position)
   claim result >= 0
 
   if not (1 <= position <= grid.moves.size) or tick >= grid.length { return 0 }
   move = grid.moves[position - 1]
-  own = if grid.allows(move, tick) { ways(grid, tick + move.ticks, ending.after(move)) } else { 0 }
-  earlier_ways(grid, position - 1, tick, ending) + own
+  next = grid.order.leads_to(state, position - 1)
+  own = if grid.allows(move, tick) {
+    ways(grid, tick + move.ticks, next, ending.after(move))
+  } else {
+    0
+  }
+
+  earlier_ways(grid, position - 1, tick, state, ending) + own
+}
+
+// The ways to finish that begin with the move at this position.
+spec fn ways_after(grid: Grid, index: Int, tick: Int, state: Int, ending: Ending) -> Int {
+  move = grid.moves.get(index) else return 0
+  ways(grid, tick + move.ticks, grid.order.leads_to(state, index), ending.after(move))
+}
+
+spec fn Point.is_end_of(self, grid: Grid, run: [Int]) -> Bool {
+  @tick == grid.ticks_in(run) and @state == grid.order.state_of(run)
 }
 
 // How the rest of a phrase has to end, after this opening.
@@ -35,20 +56,30 @@ spec fn block_start(grid: Grid, opening: [Int], ending: Ending) -> Int {
 
   last = opening.last() else return 0
   before = opening[..opening.size - 1]
-  block_start(grid, before, ending)
-    + earlier_ways(grid, last, grid.ticks_in(before), still_needed(grid, before, ending))
+  block_start(grid, before, ending) + earlier_ways(
+    grid,
+    last,
+    grid.ticks_in(before),
+    grid.order.state_of(before),
+    still_needed(grid, before, ending),
+  )
 }
 
 spec fn block_end(grid: Grid, opening: [Int], ending: Ending) -> Int {
-  block_start(grid, opening, ending)
-    + ways(grid, grid.ticks_in(opening), still_needed(grid, opening, ending))
+  block_start(grid, opening, ending) + ways(
+    grid,
+    grid.ticks_in(opening),
+    grid.order.state_of(opening),
+    still_needed(grid, opening, ending),
+  )
 }
 
-proof fn earlier_ways_grow(grid: Grid, low: Int, high: Int, tick: Int, ending: Ending) {
+proof fn earlier_ways_grow(grid: Grid, low: Int, high: Int, tick: Int, state: Int, ending: Ending) {
   require 0 <= low <= high <= grid.moves.size
-  claim earlier_ways(grid, low, tick, ending) <= earlier_ways(grid, high, tick, ending)
+  claim earlier_ways(grid, low, tick, state, ending)
+    <= earlier_ways(grid, high, tick, state, ending)
 
-  if low < high { earlier_ways_grow(grid, low, high - 1, tick, ending) }
+  if low < high { earlier_ways_grow(grid, low, high - 1, tick, state, ending) }
 }
 
 // What one more move does to an opening.
@@ -57,16 +88,18 @@ proof fn one_more_move(grid: Grid, opening: [Int], index: Int, ending: Ending) {
 
   spec longer = opening + [index]
   spec tick = grid.ticks_in(opening)
+  spec state = grid.order.state_of(opening)
   spec rest = still_needed(grid, opening, ending)
   claim grid.ticks_in(longer) == tick + grid.moves[index].ticks
+  claim grid.order.state_of(longer) == grid.order.leads_to(state, index)
   claim still_needed(grid, longer, ending) == rest.after(grid.moves[index])
   claim grid.is_opening(longer)
     == (grid.is_opening(opening) and grid.allows(grid.moves[index], tick))
   claim block_start(grid, longer, ending)
-    == block_start(grid, opening, ending) + earlier_ways(grid, index, tick, rest)
+    == block_start(grid, opening, ending) + earlier_ways(grid, index, tick, state, rest)
   claim if grid.is_opening(longer) {
     block_end(grid, longer, ending)
-      == block_start(grid, opening, ending) + earlier_ways(grid, index + 1, tick, rest)
+      == block_start(grid, opening, ending) + earlier_ways(grid, index + 1, tick, state, rest)
   }
 }
 
@@ -109,6 +142,7 @@ proof fn earlier_move_comes_first(grid: Grid, a: [Int], b: [Int], at: Int, endin
     a[at] + 1,
     b[at],
     grid.ticks_in(opening),
+    grid.order.state_of(opening),
     still_needed(grid, opening, ending),
   )
 }

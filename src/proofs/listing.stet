@@ -6,7 +6,9 @@ spec fn completions(grid: Grid, opening: [Int], ending: Ending) -> [[Int]] {
   decreases (grid.length - grid.ticks_in(opening), grid.moves.size + 1)
 
   if grid.ticks_in(opening) >= grid.length {
-    is_whole = grid.ticks_in(opening) == grid.length and ending_by_shifts(grid, opening) == ending
+    is_whole = grid.ticks_in(opening) == grid.length
+      and grid.order.may_end_in(grid.order.state_of(opening))
+      and ending_by_shifts(grid, opening) == ending
     return if is_whole { [opening] } else { [] }
   }
 
@@ -37,7 +39,12 @@ proof fn completions_fill_their_block(grid: Grid, opening: [Int], ending: Ending
   decreases (grid.length - grid.ticks_in(opening), grid.moves.size + 1)
 
   spec listed = completions(grid, opening, ending)
-  claim listed.size == ways(grid, grid.ticks_in(opening), still_needed(grid, opening, ending))
+  claim listed.size == ways(
+    grid,
+    grid.ticks_in(opening),
+    grid.order.state_of(opening),
+    still_needed(grid, opening, ending),
+  )
   claim are_in_a_row(grid, listed, block_start(grid, opening, ending), ending)
 
   if grid.ticks_in(opening) < grid.length {
@@ -52,8 +59,13 @@ proof fn earlier_completions_come_first(grid: Grid, position: Int, opening: [Int
 
   spec listed = earlier_completions(grid, position, opening, ending)
   spec start = block_start(grid, opening, ending)
-  claim listed.size
-    == earlier_ways(grid, position, grid.ticks_in(opening), still_needed(grid, opening, ending))
+  claim listed.size == earlier_ways(
+    grid,
+    position,
+    grid.ticks_in(opening),
+    grid.order.state_of(opening),
+    still_needed(grid, opening, ending),
+  )
   claim are_in_a_row(grid, listed, start, ending)
 
   if position > 0 {
@@ -78,7 +90,12 @@ proof fn completions_without(
   require without.drops(grid, dropped)
   decreases (grid.length - grid.ticks_in(opening), grid.moves.size + 1)
 
-  spec left = ways(without, grid.ticks_in(opening), still_needed(grid, opening, ending))
+  spec left = ways(
+    without,
+    grid.ticks_in(opening),
+    grid.order.state_of(opening),
+    still_needed(grid, opening, ending),
+  )
   claim completions(grid, opening, ending).count(phrase => not phrase.has(dropped))
     == if opening.has(dropped) { 0 } else { left }
 
@@ -100,7 +117,13 @@ proof fn earlier_completions_without(
   decreases (grid.length - grid.ticks_in(opening), position)
 
   spec tick = grid.ticks_in(opening)
-  spec left = earlier_ways(without, position, tick, still_needed(grid, opening, ending))
+  spec left = earlier_ways(
+    without,
+    position,
+    tick,
+    grid.order.state_of(opening),
+    still_needed(grid, opening, ending),
+  )
   claim earlier_completions(grid, position, opening, ending)
       .count(phrase => not phrase.has(dropped))
     == if opening.has(dropped) { 0 } else { left }
