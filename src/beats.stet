@@ -60,7 +60,8 @@ pub Bar is FromText {
 
 // The memory for counting grows with the square of a phrase's length.
 const max_bars = 1000
-const max_beats = 4000
+pub const max_beats = 4000
+pub const max_beats_with_bans = 128
 
 // How many bars a phrase fills. It has its own reader, so that she's told the limit even if her
 // number is too large for an Int.
@@ -79,8 +80,8 @@ pub Bars is FromText {
   }
 }
 
-pub fn has_too_many_beats(bar: Bar, bars: Bars) -> Bool {
-  i128(bar.length.numerator) * bars.count > i128(bar.length.denominator) * max_beats
+pub fn has_too_many_beats(bar: Bar, bars: Bars, limit: Int) -> Bool {
+  i128(bar.length.numerator) * bars.count > i128(bar.length.denominator) * limit
 }
 
 // A place in a bar: a beat, counted from 1, and how far past that beat.

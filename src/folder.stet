@@ -3,6 +3,7 @@ import error
 import io
 import json
 import ./practice { Practice }
+import ./rules { Rules }
 import ./steps { Step }
 
 const starter_steps: [u8] = embed "starter_steps.txt"
@@ -26,6 +27,14 @@ pub fn read_steps(folder: Path) -> List<Step> {
   list = steps.parse(text) catch bad { fail error.other("{path}, {bad}") }
   if list.is_empty() { fail error.other("{path} lists no steps") }
   list
+}
+
+// Only a missing file means that she has no rules. A link to nothing is there, and is refused.
+pub fn read_rules(folder: Path, list: [Step]) -> Rules {
+  path: Path = "{folder}/rules.txt"
+  if not io.exists(path) { return Rules {} }
+  text = io.read_text(path)
+  rules.parse(text, list) catch bad { fail error.other("{path}, {bad}") }
 }
 
 fn practice_path(folder: Path) -> Path { "{folder}/practiced.json" }

@@ -359,6 +359,10 @@ pub spec fn Grid.drops(self, whole: Grid, dropped: Int) -> Bool {
     and (@bar_ticks, @ticks_per_beat) == (whole.bar_ticks, whole.ticks_per_beat)
 }
 
+pub fn Grid.has_rules(self) -> Bool {
+  not @order.bans.is_empty() or @moves.any(move => move.places is not none)
+}
+
 pub fn Move.shifts(self) -> Bool { @step.weight is :shift }
 
 // How long a run of moves lasts.

@@ -4,7 +4,9 @@ import cli
 import error
 import io
 import system
-import ./beats { Accents, Bar, Bars, Beats, Positive, has_too_many_beats }
+import ./beats {
+  Accents, Bar, Bars, Beats, Positive, has_too_many_beats, max_beats, max_beats_with_bans,
+}
 import ./catalog { Catalog, Ending, number_of }
 import ./dealer
 import ./dependence
@@ -30,6 +32,11 @@ claim before Grid.new(_, music, _) {
   music.bars <= 1000 and music.bars * music.bar.numerator <= 4000 * music.bar.denominator
 }
 
+// Nor one of more than 128 beats, if she has a `never` rule.
+claim before Grid.new(_, music, kept) {
+  kept.bans.is_empty() or music.bars * music.bar.numerator <= 128 * music.bar.denominator
+}
+
 // Counts the tap phrases that fill your bars exactly, and deals fresh ones to practice.
 data Options {
   folder: cli.File?,  // where your files are, if not in the current folder
@@ -39,12 +46,14 @@ data Options {
   accents: List<Accents>,  // counts that need a sound, such as 1,2&,3+1/3, or 2:4 for bar 2 alone
   ending: Ending?,  // only phrases that loop, or only those that switch sides
   lead: Foot = :right,  // the foot that is free as a phrase starts
+  no_rules: Bool,  // ignore rules.txt
   command: Command,
 }
   where not beats.is_time_signature(),
     "--beats isn't a time signature. Give the number of beats, such as 3 for a waltz",
     beats.length.numerator >= 1, "--beats must be above 0",
-    not has_too_many_beats(beats, bars), "a phrase can't have more than 4,000 beats in all its bars"
+    not has_too_many_beats(beats, bars, max_beats),
+    "a phrase can't have more than 4,000 beats in all its bars"
 
 Options is cli.Cli {
   folder as "--folder DIR",
@@ -53,6 +62,7 @@ Options is cli.Cli {
   accents as "--accents COUNTS",
   ending as "--ending",
   lead as "--lead FOOT",
+  no_rules as "--no-rules",
   command as "COMMAND"
 }
 
@@ -99,7 +109,16 @@ fn load_catalog(home: Path, options: Options) -> Catalog {
 
   accents = options.accents.flat_map(given => given.items)
   music = Music { bar: options.beats.length, bars: options.bars.count, accents }
-  Catalog(Grid(folder.read_steps(home), music, Rules {}))
+  steps = folder.read_steps(home)
+  rules = if options.no_rules { Rules {} } else { folder.read_rules(home, steps) }
+  is_long = has_too_many_beats(options.beats, options.bars, max_beats_with_bans)
+  if is_long and not rules.bans.is_empty() {
+    fail error.other(
+      "with a never rule in rules.txt, a phrase can't have more than 128 beats in all"
+    )
+  }
+
+  Catalog(Grid(steps, music, rules))
 }
 
 fn deal(home: Path, options: Options, wanted: Positive) -> Text {
@@ -124,6 +143,12 @@ fn deal(home: Path, options: Options, wanted: Positive) -> Text {
 
   catalog = load_catalog(home, options)
   if catalog.count(options.ending).is_zero() {
+    if catalog.grid.has_rules() {
+      fail error.other(
+        "no phrase fits. Try fewer accents, another ending, more steps or fewer rules in rules.txt"
+      )
+    }
+
     fail error.other("no phrase fits. Try fewer accents, another ending or more steps")
   }
 
