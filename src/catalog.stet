@@ -121,10 +121,17 @@ fn Point.after(self, grid: Grid, index: Int) -> Point {
 // How many ways there are to dance from some point to the end.
 data Ways { loops: Nat, switches: Nat }
 
-pub type Catalog { pub readonly grid: Grid, ways_by_point: Map<Point, Ways> = Map() }
-  claim every point, known in @ways_by_point {
-    known.loops.value() == ways(@grid, point.tick, point.state, :loops)
-      and known.switches.value() == ways(@grid, point.tick, point.state, :switches)
+fn Ways.ending_in(self, ending: Ending) -> read Nat {
+  if ending is :loops { @loops } else { @switches }
+}
+
+// Each state has its own table, by tick. One table by points would be slower when she has no rules.
+pub type Catalog { pub readonly grid: Grid, tables: List<Map<Int, Ways>> }
+  claim every state, by_tick in @tables {
+    every tick, known in by_tick {
+      known.loops.value() == ways(@grid, tick, state, :loops)
+        and known.switches.value() == ways(@grid, tick, state, :switches)
+    }
   }
 
 // The points that some run of steps ends on, by tick. On a fine grid, most ticks have none.
@@ -147,33 +154,37 @@ pub fn Catalog.new(take grid: Grid) -> Catalog {
   claim result.grid == old grid
 
   points = reachable_points(grid)
-  var catalog = Catalog { grid }
+  tables = List.filled(grid.order.state_count(), Map<Int, Ways>())
+  var catalog = Catalog { grid, tables }
   for point in reverse points { catalog.add_point(point) }
   catalog
 }
 
 // Every later point that can be reached has to be in the table already.
 fn Catalog.add_point(edit self, point: Point) {
-  known = if point.tick == @grid.length {
-    Ways {
-      loops: Nat.from_u64(if @grid.order.closes(point.state) { 1 } else { 0 }),
-      switches: Nat.zero(),
-    }
-  } else {
-    Ways {
-      loops: @ways_before(@grid.moves.size, point, :loops),
-      switches: @ways_before(@grid.moves.size, point, :switches),
+  is_whole = point.tick == @grid.length and @grid.order.closes(point.state)
+  var loops = Nat.from_u64(if is_whole { 1 } else { 0 }), switches = Nat.zero()
+
+  // Looking a point up is the slow part, so both endings are added up in one pass.
+  for index, move in @grid.moves {
+    if @grid.fits(move, point.tick) {
+      rest = @ways_at(point.after(@grid, index))
+      loops = loops.add(rest.ending_in(Ending.loops.after(move)))
+      switches = switches.add(rest.ending_in(Ending.switches.after(move)))
     }
   }
 
-  @ways_by_point[point] = known
+  @tables[point.state][point.tick] = Ways { loops, switches }
+}
+
+fn Catalog.ways_at(self, point: Point) -> read Ways {
+  @tables[point.state].get(point.tick) else panic("every point that can be reached is in the table")
 }
 
 fn Catalog.ways_from(self, point: Point, ending: Ending) -> read Nat {
   claim result.value() == ways(@grid, point.tick, point.state, ending)
 
-  known = @ways_by_point.get(point) else panic("every point that can be reached is in the table")
-  if ending is :loops { known.loops } else { known.switches }
+  @ways_at(point).ending_in(ending)
 }
 
 // The ways to finish whose next move comes before this position in the list.

@@ -103,6 +103,8 @@ pub fn Order.new(take bans: List<Ban>, step_count: Size) -> Order {
   Order { bans, step_count, memories, next }
 }
 
+pub fn Order.state_count(self) -> Size { @memories.size }
+
 pub spec fn Order.leads_to(self, state: Int, step: Int) -> Int {
   @next.get(state)?.get(step) else 0
 }
