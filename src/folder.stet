@@ -32,9 +32,13 @@ pub fn read_steps(folder: Path) -> List<Step> {
 // Only a missing file means that she has no rules. A link to nothing is there, and is refused.
 pub fn read_rules(folder: Path, list: [Step]) -> Rules {
   path: Path = "{folder}/rules.txt"
-  if not io.exists(path) { return Rules {} }
-  text = io.read_text(path)
-  rules.parse(text, list) catch bad { fail error.other("{path}, {bad}") }
+
+  // A long path is cut short in a message, so these name the file apart from it.
+  text = (if io.exists(path) { io.read_text(path) } else { "" }) catch e {
+    fail error.other("rules.txt can't be read: {e}")
+  }
+
+  rules.parse(text, list) catch bad { fail error.other("rules.txt, {bad}") }
 }
 
 fn practice_path(folder: Path) -> Path { "{folder}/practiced.json" }

@@ -906,3 +906,14 @@ test "a deal that finds nothing mentions rules.txt just when she has rules" with
     expect run_command("deal --beats 1 --ending switches") == plain
   })
 }
+
+test "a refusal names rules.txt, however long its path is" with scenarios {
+  deep = "{"a".repeat(200)}/".repeat(10)
+  (rules, words) = each((copy "starts | 1".bytes, "line 1"), (copy [u8(0xff)][..], "can't be read"))
+  with_tool(() => {
+    write_file("{deep}steps.txt", toe_and_step)
+    write_file("{deep}rules.txt", rules)
+    write_file("practiced.json", old_record)
+    expect is_refused_for_rules(run_command("count --folder {deep}"), words)
+  })
+}
