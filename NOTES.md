@@ -49,8 +49,8 @@
   what's left then speaks of phrases "that loop", or "that repeat on the other side".
 - A deal is saved before it's printed, so it stays practiced even if its output is lost.
 - A record that can't be read stops any command that needs it, and is never written over.
-- A steps.txt, a rules.txt or a record that's a link out of its folder is refused. So is a rules.txt
-  that's a link to nothing.
+- A steps.txt, a rules.txt or a record that's a link out of its folder is refused, unless both
+  its ends are inside the current folder. A rules.txt that's a link to nothing is refused too.
 - A rules.txt with only blank lines and `#` lines is the same as none.
 - A bad line in rules.txt is refused with the number of the first. It's bad if it has another keyword,
   an empty cell (even after a last `|`), no places or a bad one, a `never` with too few or too many

@@ -3,7 +3,7 @@ import server/scenarios {
   CommandResult, check_all_or_nothing, check_concurrent, read_file, run_command, start_command,
   write_file,
 }
-import ./model { Meter, Stress, World, varied_steps }
+import ./model { Meter, PlainRule, Stress, World, varied_steps }
 import ./samples { mixed_steps }
 
 fn with_tool(scene: fn()) {
@@ -294,8 +294,8 @@ fn unpadded_lines(outcome: CommandResult) -> List<Text> {
   outcome.stdout.lines().map(line => line.words().list().join(" "))
 }
 
-fn numbered_phrases(world: World) -> List<List<Int>> {
-  world.phrases(same_foot: true) + world.phrases(same_foot: false)
+fn numbered_phrases(world: World, rules: [PlainRule] = []) -> List<List<Int>> {
+  world.phrases(same_foot: true, rules) + world.phrases(same_foot: false, rules)
 }
 
 test "each chart has the model's counts, feet and accents" with scenarios {
@@ -915,5 +915,57 @@ test "a refusal names rules.txt, however long its path is" with scenarios {
     write_file("{deep}rules.txt", rules)
     write_file("practiced.json", old_record)
     expect is_refused_for_rules(run_command("count --folder {deep}"), words)
+  })
+}
+
+data RuledTurn { rules: [PlainRule?; 3], wanted: SmallNumber }
+
+test "no change of rules makes a practiced phrase fresh" (meter: Meter, turns: [RuledTurn; 6])
+    with scenarios {
+  world = World { choices: varied_steps, meter, stress: Stress.free }
+  with_tool(() => {
+    var danced = List<List<Int>>()
+    for turn in turns {
+      rules = turn.rules.filter_map(rule => rule)
+      write_file("rules.txt", world.rule_list(rules))
+      phrases = numbered_phrases(world, rules)
+      stale = danced.filter(phrase => phrases.has(phrase))
+      fresh_size = min(turn.wanted, phrases.size - stale.size)
+      hand =
+        dealt_numbers(run_in(world, "deal -n {turn.wanted}")).map(number => phrases[number - 1])
+      expect not hand[..fresh_size].any(phrase => danced.has(phrase))
+      expect hand[fresh_size..] == stale.first_items(turn.wanted - fresh_size)
+      danced = danced.filter(phrase => not hand.has(phrase)) + hand
+
+      expect unpadded_lines(run_in(world, "count")).last()
+        == "in all {phrases.size} {phrases.size - stale.size - fresh_size}"
+      rows = unpadded_lines(run_in(world, "list -n 999 --no-rules"))
+      expect rows[1..].map(row => row.contains(" no "))
+        == numbered_phrases(world).map(phrase => danced.has(phrase))
+    }
+  })
+}
+
+test "reordering or repeating rules changes nothing" (meter: Meter, rules: [PlainRule; 3])
+    with scenarios {
+  world = World { choices: varied_steps, meter, stress: Stress.free }
+  with_tool(() => {
+    write_file("rules.txt", world.rule_list(rules))
+    listed = run_in(world, "list -n 999")
+    write_file("rules.txt", world.rule_list(rules.reversed() + rules[1..]))
+    expect listed.exit_code == 0 and run_in(world, "list -n 999") == listed
+  })
+}
+
+test "show, mark and unmark go by the numbers under her rules" with scenarios {
+  with_tool(() => {
+    write_file("steps.txt", toe_and_step)
+    write_file("rules.txt", "never | toe | toe")
+    expect run_command("mark 1 --beats 1") == printed("Phrase 1 is practiced: step")
+    expect run_command("mark 1 --beats 1 --no-rules") == printed("Phrase 1 is practiced: toe")
+    expect run_command("unmark 1 --beats 1") == printed("Phrase 1 is fresh: step")
+    expect run_command("show 2 --beats 1")
+      == refused("there's no phrase 2. They're numbered from 1 to 1")
+    expect read_file("practiced.json") == `{"phrases":[["toe"]]}` + "\n"
   })
 }

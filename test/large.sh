@@ -50,3 +50,33 @@ for dancer in 1 2 3 4 5 6 7 8; do
 done
 wait
 [ "$(cat hand? | grep '^Phrase' | sort -u | wc -l)" -eq 256 ]
+
+# A dozen rules of the costliest kind, where no two begin or end with the same two steps.
+"$PROGRAM" init --folder ruled > /dev/null
+cat > ruled/rules.txt <<RULES
+never | step | stamp | flap
+never | stamp | shuffle | ball change
+never | shuffle | flap | paradiddle
+never | flap | ball change | toe
+never | ball change | paradiddle | hop
+never | paradiddle | toe | heel drop
+never | toe | hop | step
+never | hop | heel drop | stamp
+never | heel drop | step | shuffle
+never | step | shuffle | paradiddle
+never | stamp | flap | toe
+never | shuffle | ball change | hop
+RULES
+timeout 2 "$PROGRAM" count --bars 8 --folder ruled > /dev/null
+timeout 2 "$PROGRAM" deal --bars 8 --folder ruled > /dev/null
+timeout 10 "$PROGRAM" depends --bars 8 --folder ruled > /dev/null
+
+# They hold through a whole chorus, danced twice so that its end meets its beginning.
+"$PROGRAM" deal -n 200 --bars 32 --folder ruled > dealt
+number=$(awk 'NR == 1 { print $2 }' dealt)
+"$PROGRAM" list --from "$number" -n 200 --bars 32 --folder ruled > listed
+sed -n 2p listed | grep -q "^$number .* no "
+sed 's/^never | //; s/ | /","/g; s/.*/"&"/' ruled/rules.txt > banned
+tr -d '\n' < ruled/practiced.json | sed 's/\],\[/\n/g' | sed 's/.*\[//; s/\].*//; s/.*/&,&/' > twice
+[ "$(grep -c . twice)" -eq 201 ]
+[ "$(grep -cFf banned twice)" -eq 0 ]

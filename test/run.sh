@@ -27,3 +27,21 @@ expect_text out 'in all'
 
 expect_exit 0 "$PROGRAM" --help
 expect_text out usage
+
+# A rules.txt may be a link within its folder, but not out of it, or to nothing.
+expect_exit 0 "$PROGRAM" init --folder studio
+echo 'starts | 1/7' | tee outside.txt > studio/inside.txt
+cd studio
+ln -s inside.txt rules.txt
+expect_exit 1 "$PROGRAM" deal
+expect_text err 'fewer rules in rules.txt'
+
+for target in ../outside.txt missing.txt rules.txt; do
+  rm rules.txt
+  ln -s "$target" rules.txt
+  expect_exit 1 "$PROGRAM" deal
+  expect_text err "rules.txt can't be read"
+  [ ! -s out ]
+  [ ! -e practiced.json ]
+  expect_exit 0 "$PROGRAM" count --no-rules
+done
