@@ -7,7 +7,7 @@ import big { Nat }
 import random { Rng }
 import ./beats { Natural }
 import ./grid { Grid, Move, Phrase }
-import ./order { State }
+import ./order { State, states_tell_what_avoids }
 
 // Steps loop if they leave free the foot that was free before them. Otherwise they switch, and can
 // be repeated on the other side.
@@ -53,6 +53,7 @@ pub proof fn every_phrase_is_counted(grid: Grid, phrase: [Int]) {
       == (ending is none or ending == ending_by_shifts(grid, phrase))
   }
 
+  states_tell_what_avoids(grid.order, phrase)
   blocks_nest(grid, phrase, 0, ending_by_shifts(grid, phrase))
 }
 
@@ -167,6 +168,10 @@ fn Catalog.add_point(edit self, point: Point) {
 
   // Looking a point up is the slow part, so both endings are added up in one pass.
   for index, move in @grid.moves {
+    invariant loops.value()
+      == Int(is_whole) + earlier_ways(@grid, index, point.tick, point.state, :loops)
+    invariant switches.value() == earlier_ways(@grid, index, point.tick, point.state, :switches)
+
     if @grid.fits(move, point.tick) {
       rest = @ways_at(point.after(@grid, index))
       loops = loops.add(rest.ending_in(Ending.loops.after(move)))
@@ -279,6 +284,7 @@ pub fn Catalog.phrase(self, number: Nat) -> Phrase? {
     rest = rest.after(@grid.moves[index])
   }
 
+  proof states_tell_what_avoids(@grid.order, phrase)
   phrase
 }
 
@@ -304,6 +310,7 @@ pub fn Catalog.number(self, phrase: [Int]) -> Nat? {
     rest = rest.after(move)
   }
 
+  proof states_tell_what_avoids(@grid.order, phrase)
   if point.tick == @grid.length and @grid.order.closes(point.state) { number } else { none }
 }
 

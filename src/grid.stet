@@ -150,7 +150,11 @@ fn ticks_of_places(places: [Beats], ticks_per_beat: Positive) -> List<Int> {
   }
 
   var ticks = List<Int>()
-  for place in places {
+  for at, place in places {
+    invariant every past: Int {
+      ticks.has(past) == any done in 0..at { is_exact(past, places[done], ticks_per_beat) }
+    }
+
     scaled = i128(place.numerator) * ticks_per_beat
     if scaled % place.denominator == 0 { ticks.push(Int(scaled / place.denominator)) }
   }
@@ -168,7 +172,11 @@ fn places_for(step: Int, lines: [Starts], ticks_per_beat: Positive) -> List<Int>
   }
 
   var places: List<Int>? = none
-  for line in lines {
+  for at, line in lines {
+    invariant every past: Int {
+      has_or_is_open(places, past) == is_listed_by_all(lines[..at], step, past, ticks_per_beat)
+    }
+
     if not line.covers(step) { continue }
     var listed = ticks_of_places(line.places, ticks_per_beat)
     if places is some(earlier) { listed.retain(past => earlier.has(past)) }
@@ -375,9 +383,11 @@ pub spec fn Grid.shifts_in(self, run: [Int]) -> Int {
   run.count(index => 0 <= index < @moves.size and @moves[index].step.weight is :shift)
 }
 
-// Whether a move may start on this tick. The beats are counted afresh in each bar, as on a chart.
+// How many ticks past a beat this tick is. The beats are counted afresh in each bar, as on a chart.
+spec fn Grid.past_beat(self, tick: Int) -> Int { tick % @bar_ticks % @ticks_per_beat }
+
 spec fn Grid.may_start(self, move: Move, start: Int) -> Bool {
-  has_or_is_open(move.places, start % @bar_ticks % @ticks_per_beat)
+  has_or_is_open(move.places, @past_beat(start))
 }
 
 // Whether a move may start on this tick, ends in time, and sounds each accent that it passes over.
@@ -444,8 +454,30 @@ pub proof fn every_accent_has_a_sound(
   }
 }
 
-// Nothing else is asked of a phrase: a run is one if it fills the bars and sounds her accents.
-pub proof fn whatever_fits_is_a_phrase(grid: Grid, steps: [Step], music: Music, run: [Int]) {
+// Whether each step of a run starts on a place that every `starts` line for it lists.
+spec fn Grid.starts_as_listed(self, run: [Int], rules: Rules) -> Bool {
+  every at, index in run {
+    is_listed_by_all(rules.starts, index, @past_beat(@ticks_in(run[..at])), @ticks_per_beat)
+  }
+}
+
+pub proof fn every_phrase_keeps_the_rules(grid: Grid, rules: Rules, phrase: [Int]) {
+  require grid.follows(rules), grid.is_phrase(phrase)
+  claim grid.starts_as_listed(phrase, rules) and avoids(phrase, rules.bans)
+
+  openings_start_in_place(grid, phrase)
+}
+
+// Nothing else is asked of a phrase: a run is one if it fills the bars, sounds her accents and
+// keeps her rules.
+pub proof fn whatever_fits_is_a_phrase(
+  grid: Grid,
+  steps: [Step],
+  music: Music,
+  rules: Rules,
+  run: [Int],
+) {
+  require grid.follows(rules), grid.starts_as_listed(run, rules), avoids(run, rules.bans)
   require grid.lays_out(steps, music), every index in run { 0 <= index < steps.size }
   require grid.ticks_in(run) == grid.length
   require every accent in music.accents {
@@ -495,6 +527,9 @@ pub fn Grid.bar_at(self, tick: Natural) -> Int {
 
 pub fn Grid.count_at(self, tick: Natural) -> Count {
   claim is_on_count(tick % @bar_ticks, result, @ticks_per_beat)
+
+  // The count that she reads is the one that her `starts` rules go by.
+  claim is_exact(@past_beat(tick), result.past, @ticks_per_beat)
 
   place = tick % @bar_ticks
   past = Beats { numerator: place % @ticks_per_beat, denominator: @ticks_per_beat }

@@ -107,6 +107,13 @@ PhraseNumber is FromText {
 fn load_catalog(home: Path, options: Options) -> Catalog {
   claim if succeeds { dealer.has_distinct_keys(result.grid) }
 
+  // The phrases keep the rules that were read, unless she said not to read them.
+  claim if options.no_rules { folder.read_rules never called }
+  claim if succeeds and options.no_rules { result.grid.follows(Rules {}) }
+  claim if succeeds and not options.no_rules {
+    last folder.read_rules returned hers and result.grid.follows(hers)
+  }
+
   accents = options.accents.flat_map(given => given.items)
   music = Music { bar: options.beats.length, bars: options.bars.count, accents }
   steps = folder.read_steps(home)

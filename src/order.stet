@@ -2,6 +2,8 @@
 // round and round. That depends only on the run's first two steps and its last two, and of those
 // only on the ones that a rule could still use. So runs fall into a few states, which can be
 // counted.
+part proofs/order
+
 import ./rules { Ban }
 
 // Whether a ban's steps come one after another from this position, going round as often as it
@@ -84,13 +86,33 @@ pub type Order {
   memories: List<Memory>,
   next: List<List<State>>,
 }
+  claim @next.size == @memories.size and @memories.first() == Memory.nothing
+  claim every state, row in @next {
+    is_row_for(row, @memories[state], @memories, @bans, @step_count)
+  }
 
 pub fn Order.new(take bans: List<Ban>, step_count: Size) -> Order {
+  claim result.bans == old bans and result.step_count == step_count
+
   var memories: List<Memory> = [:nothing], next = List<List<State>>()
   var states = Map<Memory, State>.of_pairs([(Memory.nothing, 0)])
   while next.size < memories.size {
+    invariant next.size <= memories.size and memories.first() == Memory.nothing
+    invariant every memory, state in states { memories.get(state) == memory }
+    invariant every state, row in next {
+      is_row_for(row, memories[state], memories, bans, step_count)
+    }
+
     var row = List<State>()
     for step in 0..step_count {
+      invariant next.size < memories.size and memories.first() == Memory.nothing
+      invariant every memory, state in states { memories.get(state) == memory }
+      invariant every state, done in next {
+        is_row_for(done, memories[state], memories, bans, step_count)
+      }
+
+      invariant is_row_for(row, memories[next.size], memories, bans, step)
+
       memory = memories[next.size].after(bans, step)
       state = states.get_or_insert(memory, memories.size)
       if state == memories.size { memories.push(memory) }
@@ -128,4 +150,29 @@ pub fn Order.closes(self, state: State) -> Bool {
   claim result == @may_end_in(state)
 
   @memories[state].closes(@bans)
+}
+
+// The states lose nothing: a run may end in its state just when it keeps every rule.
+pub proof fn states_tell_what_avoids(order: Order, run: [Int]) {
+  require every step in run { 0 <= step < order.step_count }
+  claim order.may_end_in(order.state_of(run)) == avoids(run, order.bans)
+
+  states_stand_for_memories(order, run)
+  memory_closes_what_avoids(order.bans, run)
+}
+
+// However long she goes on dancing such a run, no stretch of it is one that she banned.
+pub proof fn no_ban_is_ever_danced(run: [Int], bans: [Ban], danced: [Int], from: Int, to: Int) {
+  require avoids(run, bans), run.size > 0, 0 <= from <= to <= danced.size
+  require every at, step in danced { step == run[at % run.size] }
+  claim every ban in bans { danced[from..to] != ban }
+
+  start = from % run.size
+  prove every offset in 0..3 {
+    (start + offset).floor_mod(run.size) == (from + offset) % run.size
+  }
+
+  prove every ban in bans {
+    if danced[from..to] == ban { comes_at(ban, run, start) }
+  }
 }

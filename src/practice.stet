@@ -1,8 +1,8 @@
 // The record of what she has practiced. It keeps each phrase's steps and not its number, because
 // the numbers change with the accents and whenever she edits her list.
 import json { Json }
-import ./grid { Grid }
-import ./steps { key_of }
+import ./grid { Grid, Music }
+import ./steps { Step, key_of }
 
 // The keys of a phrase's steps, in order.
 pub type Spelling = List<Text>
@@ -41,6 +41,19 @@ pub fn Practice.with_keys(self) -> Practice {
 
 pub spec fn Practice.includes(self, grid: Grid, phrase: [Int]) -> Bool {
   any spelling in @phrases { spells(spelling, grid, phrase) }
+}
+
+// Her rules have no say in what's practiced: any two grids of the same steps agree on it.
+pub proof fn rules_make_nothing_fresh(
+  practice: Practice,
+  steps: [Step],
+  music: Music,
+  a: Grid,
+  b: Grid,
+  phrase: [Int],
+) {
+  require a.lays_out(steps, music), b.lays_out(steps, music)
+  claim practice.includes(a, phrase) == practice.includes(b, phrase)
 }
 
 // Makes these the most recently practiced phrases.

@@ -131,6 +131,7 @@ proof fn earlier_move_comes_first(grid: Grid, a: [Int], b: [Int], at: Int, endin
   claim block_start(grid, a, ending) < block_start(grid, b, ending)
 
   opening = a[..at]
+  states_tell_what_avoids(grid.order, a)
   openings_nest(grid, a, at + 1)
   blocks_nest(grid, a, at + 1, ending)
   blocks_nest(grid, b, at + 1, ending)

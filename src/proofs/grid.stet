@@ -70,6 +70,19 @@ proof fn strikes_come_before_the_end(grid: Grid, run: [Int]) {
   if run.size > 0 { strikes_come_before_the_end(grid, run[..run.size - 1]) }
 }
 
+spec fn Grid.starts_in_place(self, run: [Int]) -> Bool {
+  every at, index in run {
+    0 <= index < @moves.size and @may_start(@moves[index], @ticks_in(run[..at]))
+  }
+}
+
+proof fn openings_start_in_place(grid: Grid, run: [Int]) {
+  require grid.is_opening(run)
+  claim grid.starts_in_place(run)
+
+  if run.size > 0 { openings_start_in_place(grid, run[..run.size - 1]) }
+}
+
 proof fn heard_runs_are_allowed(grid: Grid, run: [Int]) {
   require every move in grid.moves {
     every delay in move.strikes { 0 <= delay < move.ticks }
@@ -80,6 +93,7 @@ proof fn heard_runs_are_allowed(grid: Grid, run: [Int]) {
     tick >= grid.ticks_in(run) or grid.strikes_in(run).has(tick)
   }
 
+  require grid.starts_in_place(run)
   claim grid.is_opening(run)
 
   if run.size > 0 {

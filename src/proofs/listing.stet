@@ -47,6 +47,7 @@ proof fn completions_fill_their_block(grid: Grid, opening: [Int], ending: Ending
   )
   claim are_in_a_row(grid, listed, block_start(grid, opening, ending), ending)
 
+  states_tell_what_avoids(grid.order, opening)
   if grid.ticks_in(opening) < grid.length {
     earlier_completions_come_first(grid, grid.moves.size, opening, ending)
   }
