@@ -150,11 +150,7 @@ fn ticks_of_places(places: [Beats], ticks_per_beat: Positive) -> List<Int> {
   }
 
   var ticks = List<Int>()
-  for at, place in places {
-    invariant every past: Int {
-      ticks.has(past) == any done in 0..at { is_exact(past, places[done], ticks_per_beat) }
-    }
-
+  for place in places {
     scaled = i128(place.numerator) * ticks_per_beat
     if scaled % place.denominator == 0 { ticks.push(Int(scaled / place.denominator)) }
   }
@@ -172,11 +168,7 @@ fn places_for(step: Int, lines: [Starts], ticks_per_beat: Positive) -> List<Int>
   }
 
   var places: List<Int>? = none
-  for at, line in lines {
-    invariant every past: Int {
-      has_or_is_open(places, past) == is_listed_by_all(lines[..at], step, past, ticks_per_beat)
-    }
-
+  for line in lines {
     if not line.covers(step) { continue }
     var listed = ticks_of_places(line.places, ticks_per_beat)
     if places is some(earlier) { listed.retain(past => earlier.has(past)) }

@@ -97,20 +97,10 @@ pub fn Order.new(take bans: List<Ban>, step_count: Size) -> Order {
   var memories: List<Memory> = [:nothing], next = List<List<State>>()
   var states = Map<Memory, State>.of_pairs([(Memory.nothing, 0)])
   while next.size < memories.size {
-    invariant next.size <= memories.size and memories.first() == Memory.nothing
     invariant every memory, state in states { memories.get(state) == memory }
-    invariant every state, row in next {
-      is_row_for(row, memories[state], memories, bans, step_count)
-    }
 
     var row = List<State>()
     for step in 0..step_count {
-      invariant next.size < memories.size and memories.first() == Memory.nothing
-      invariant every memory, state in states { memories.get(state) == memory }
-      invariant every state, done in next {
-        is_row_for(done, memories[state], memories, bans, step_count)
-      }
-
       invariant is_row_for(row, memories[next.size], memories, bans, step)
 
       memory = memories[next.size].after(bans, step)
@@ -168,10 +158,6 @@ pub proof fn no_ban_is_ever_danced(run: [Int], bans: [Ban], danced: [Int], from:
   claim every ban in bans { danced[from..to] != ban }
 
   start = from % run.size
-  prove every offset in 0..3 {
-    (start + offset).floor_mod(run.size) == (from + offset) % run.size
-  }
-
   prove every ban in bans {
     if danced[from..to] == ban { comes_at(ban, run, start) }
   }

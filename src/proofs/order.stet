@@ -66,8 +66,6 @@ proof fn a_ban_comes_step_by_step(ban: Ban, run: [Int], start: Int) {
     == (run[start] == ban[0]
       and run[around(start, 1, run.size)] == ban[1]
       and (ban.size == 2 or run[around(start, 2, run.size)] == ban[2]))
-
-  going_round(start, run.size)
 }
 
 // Whether a ban comes up as the run's end goes into its beginning.
@@ -83,9 +81,6 @@ proof fn a_ban_that_comes_is_noticed(bans: [Ban], run: [Int], ban: Ban, start: I
   claim breaks_within(bans, run) or breaks_across(bans, run)
 
   going_round(start, run.size)
-  a_ban_comes_step_by_step(ban, run, start)
-  end = start + ban.size - 1
-  prove if end < run.size { completes(bans, run.get(end - 2), run[end - 1], run[end]) }
 }
 
 // A pair that's completed begins at the second of three steps in a row, and a triple at the first.
@@ -96,7 +91,6 @@ proof fn three_in_a_row_complete_nothing(bans: [Ban], run: [Int], start: Int) {
   claim not completes(bans, run[start], run[second], run[around(start, 2, run.size)])
 
   going_round(start, run.size)
-  going_round(second, run.size)
   prove every ban in bans {
     not (ban.size == 3
         and run[start] == ban[0]
@@ -106,7 +100,6 @@ proof fn three_in_a_row_complete_nothing(bans: [Ban], run: [Int], start: Int) {
         and run[second] == ban[0]
         and run[around(start, 2, run.size)] == ban[1])
   } by {
-    a_ban_comes_step_by_step(ban, run, start)
     a_ban_comes_step_by_step(ban, run, second)
   }
 }
@@ -118,16 +111,11 @@ proof fn nothing_else_is_noticed(bans: [Ban], run: [Int]) {
   prove every start in 0..run.size - 2 {
     not completes(bans, run[start], run[start + 1], run[start + 2])
   } by {
-    going_round(start, run.size)
     three_in_a_row_complete_nothing(bans, run, start)
   }
 
-  going_round(run.size - 1, run.size)
   three_in_a_row_complete_nothing(bans, run, run.size - 1)
-  if run.size > 1 {
-    going_round(run.size - 2, run.size)
-    three_in_a_row_complete_nothing(bans, run, run.size - 2)
-  }
+  if run.size > 1 { three_in_a_row_complete_nothing(bans, run, run.size - 2) }
 }
 
 proof fn memory_closes_what_avoids(bans: [Ban], run: [Int]) {
@@ -135,6 +123,8 @@ proof fn memory_closes_what_avoids(bans: [Ban], run: [Int]) {
 
   what_is_remembered(bans, run)
   spec is_noticed = breaks_within(bans, run) or breaks_across(bans, run)
+
+  // The steps that were forgotten couldn't have completed a ban.
   prove memory_of(bans, run).closes(bans) == not is_noticed
   if run.size > 0 and avoids(run, bans) { nothing_else_is_noticed(bans, run) }
   prove every ban in bans {
