@@ -40,15 +40,16 @@ Build it with `stet build -o tmp/taps`, and put tmp/taps on your PATH. Then, in 
 | `--accents '1,2&,3+1/3'` | Counts that need a sound in every bar. `2:4` is beat 4 of bar 2 alone. Keep the quotes around an `&` | none |
 | `--ending loops`, `--ending switches` | Only phrases that loop, or that repeat on the other side | both |
 | `--lead left` | The foot that's free at the start | right |
-| `--folder DIR` | Where steps.txt and the record, practiced.json, are kept | the current folder |
+| `--folder DIR` | Where steps.txt, rules.txt and the record, practiced.json, are kept | the current folder |
+| `--no-rules` | Ignores rules.txt, even a broken one | your rules hold |
 
 `--beats` isn't a time signature, so a waltz is `3`. A bare fraction with 4, 8 or 16 at the bottom, as
 you wrote it, is refused, and so is `2/2`. If you do mean such a length, write a whole number plus a
 fraction below 1: `1+3/4` is seven quarters of a beat, and `0+3/4` is three. Other fractions, such as
 `7/2` and `3/2`, are just fractions of a beat, and so are all those in step lengths and accents.
 
-A phrase's number depends on your steps, `--beats`, `--bars` and `--accents`. The record keeps the
-steps' names instead, so a phrase stays practiced when its number changes.
+A phrase's number depends on your steps, your rules, `--beats`, `--bars` and `--accents`. The record
+keeps the steps' names instead, so a phrase stays practiced when its number changes.
 
 ## Your steps
 
@@ -63,16 +64,57 @@ The sounds share the length evenly. A `-` is a silence, and a sound in parenthes
 carry an accent. `shift` ends with your weight on the other foot. A step begins on your free foot,
 unless it says `standing`. A line that begins with `#` is skipped.
 
+## Your rules
+
+To say what you can dance, put a rules.txt beside your steps. These are for the starter's:
+
+    starts | 0, 1/3, &, 2/3
+    starts | 0, & | paradiddle | stamp
+    never  | toe | shuffle
+    never  | hop | hop | hop
+
+`starts` lists the only places within a beat where the named steps may start, or every step if it
+names none. A place is `0` (on the beat), `&`, or a fraction below 1. It goes by the count on the chart,
+so each bar begins on the beat. A step's later sounds may fall anywhere.
+
+`never` names two or three steps that may not come straight after one another in that order, on either
+foot. You dance a phrase round and round, so this holds from its end into its beginning too: the last
+rule shuts out `hop, toe, hop, hop`, and a single hop. With a `never` rule, a phrase can have at most
+128 beats in all.
+
+A phrase has to keep every line, and blank lines and `#` lines are skipped. Every command counts and
+numbers just the phrases that are left, so these rules take the 363,870 above down to 50,664. To look
+up a number that you noted before you had rules, add `--no-rules`. A practiced phrase that a rule shuts
+out isn't dealt, and is still practiced when the rule goes.
+
+`starts` rules cost next to nothing. `never` rules multiply the time and the memory, by up to about
+the square of their number, since each way to begin a phrase is counted with each way to end it. Rules
+of three names cost the most. This is what `count` or `deal` takes with those, in bars of four beats:
+
+| Steps | Rules | 8 bars | 32 bars |
+|-|-|-|-|
+| The starter's | 12 | 0.1 s, 15 MB | 0.4 s, 80 MB |
+| The starter's | 30 | 0.2 s, 40 MB | 1 s, 230 MB |
+| The starter's | 81, as costly as any can be | 1 s, 230 MB | 5 s, 1.2 GB |
+| 60, in thirds, quarters and fifths | 12 | 3 s, 190 MB | 16 s, 1.5 GB |
+
+`depends` counts again for each step, so it takes up to that many times as long, and twice the memory.
+Dozens of rules on a long list of steps can need more memory than you have. Then try fewer bars.
+
 ## What's proved, and what's tested
 
-Proved, of every answer that's worked out, starting from your steps and options as they were read:
+Proved, of every answer that's worked out, starting from your steps, rules and options as they were read:
 - No step, sound, bar or accent is rounded, and every phrase fills its bars exactly.
 - Every accent has a sound that isn't soft exactly on its count, in each bar that you asked for. An
   accent outside the bars is refused, and no other is said to be outside them.
-- No phrase of more than 1,000 bars, or more than 4,000 beats, is ever counted.
-- Each number in the count stands for a different phrase, and no run of steps that fills the bars and
-  sounds the accents is left out. A phrase is counted as a loop just when it leaves your starting
-  foot free.
+- No phrase of more than 1,000 bars, or more than 4,000 beats, is ever counted, nor one of more than
+  128 beats under a `never` rule.
+- Every step of a phrase starts on a place that each of its `starts` lines lists. However many times
+  you dance a phrase round, the steps of a `never` rule don't come one after another.
+- Each number in the count stands for a different phrase, and no run of steps that fills the bars,
+  sounds the accents and keeps your rules is left out. A phrase is counted as a loop just when it
+  leaves your starting foot free.
+- Whether a phrase is practiced doesn't depend on your rules. With `--no-rules`, they aren't read.
 - A step gets the foot that you're standing on only if it's defined that way.
 - `deal` and `show` pair each phrase with its own number. Every number in the count leads to its
   phrase, and `unmark` forgets no other.
@@ -88,22 +130,25 @@ Proved, of every answer that's worked out, starting from your steps and options 
 The proofs stop there. These are only tested:
 - Reading your steps and options, and handing each command the right options and folder. That includes
   refusing a time signature, reading a bar such as `1+3/4`, and allowing every length up to the limits.
+- Reading rules.txt: what each line means, which steps it names, and refusing a bad line or a file that
+  can't be read.
 - Which spellings are the same name, and that a name which is saved in the record still matches its
   step when it's read back. It's proved only that your list and your record are read by one rule.
 - Turning answers into text, including the `>` on accents, the percentages, the rows of `list` and
-  the words in which a deal says what's left.
+  the words in which a deal says what's left, or points to rules.txt.
 - That `mark` and `unmark` do change the record, the order of repeats and of steps that tie, and how
   varied the deals are.
 - That a save survives a kill, a power cut or a failing disk, and that commands take turns with the
   record.
 - That ordinary lengths aren't refused as too finely divided, and that commands finish without
-  crashing. A few facts that this rests on, such as that the table of counts has every tick that can
+  crashing. A few facts that this rests on, such as that the table of counts has every point that can
   be reached, are checked as it runs.
 
 Counts, numbers, charts, deals, `depends` and the record are also compared with a model that tries
-every run of steps.
+every run of steps. All but the charts are compared under generated rules too.
 
-With 60 steps in thirds, quarters and fifths of a beat, and 32 bars, the slowest command takes about a
-second. Each unrelated fraction multiplies the work: with every length from 1/2 to 1/9, and 1/11 and
-1/13 too, counting 4 bars takes about 12 seconds and 800 MB. Memory grows with the square of the beats:
-the starter's steps need about 80 MB for the longest phrase, of 4,000 beats, and `depends` twice that.
+Without rules, with 60 steps in thirds, quarters and fifths of a beat and 32 bars, the slowest
+command takes about a second. Each unrelated fraction multiplies the work: with every length from 1/2
+to 1/9, and 1/11 and 1/13 too, counting 4 bars takes about 12 seconds and 850 MB. Memory grows with
+the square of the beats: the starter's steps need about 80 MB for the longest phrase, of 4,000 beats,
+and `depends` twice that.
