@@ -1,9 +1,8 @@
 # Notes
 
 ## Open questions
-- **Should the other messages mention rules.txt too?** Only a deal that finds no phrase does. When the
-  rules leave none, `show` still says "no phrase fits these bars and accents". And `unmark`'s advice
-  on a phrase that was already fresh doesn't say that the rules may have changed its number.
+- **Should `undo` make a phrase fresh if she has marked it since the deal?** It doesn't, since `mark`
+  says that she did practice it (rule 7). So she can keep part of a hand, and take back the rest.
 
 ## Rules that must always hold
 1. Every phrase fills my bars exactly, even when triplets mix with halves.
@@ -20,6 +19,8 @@
     fresh.
 11. No phrase breaks one of my rules, even where its end runs into its beginning.
 12. Changing my rules never makes a practiced phrase fresh.
+13. An undo is saved whole or not at all, and before it's reported.
+14. The number that an undo prints is exact.
 
 ## Other rules
 - Any sound that isn't soft meets an accent if it lands exactly on its count, even in the middle of a
@@ -40,7 +41,16 @@
   can't share one.
 - A renamed step is a new step, so its phrases are fresh, unless she renames it in the record too. A
   step that's dropped and put back keeps its history, and so does one that's redefined under its name.
-- A hand has no largest size. All of it becomes practiced, and `unmark` takes back one at a time.
+- A hand has no largest size. All of it becomes practiced.
+- `undo` leaves the record as if the last deal had never been made, and every `mark` and `unmark` since
+  still stands. So the deal's repeats stay practiced, and go back to their old places in the order.
+- `undo` doesn't count a phrase that she had already unmarked. A deal is still the last, and is taken
+  back, if that makes 0 phrases fresh.
+- The last deal is kept in practiced.json, by its steps' names. If she edits the file, `undo` brings back
+  nothing that she deleted, and forgets nothing that she added, even a second copy of a dealt phrase.
+- A folder that doesn't exist has no deal to take back.
+- When no phrase fits, `deal`, `show`, `mark` and `unmark` mention rules.txt if she has rules, whether or
+  not they're the cause, unless she said `--no-rules`.
 - A deal chooses among the steps that could come next, and not evenly among all phrases, so that long
   steps come up too.
 - Once nothing is fresh, a deal says so and gives what she has left alone the longest. If she asks
@@ -56,7 +66,7 @@
   an empty cell (even after a last `|`), no places or a bad one, a `never` with too few or too many
   names, or a name that isn't among her steps. A place whose numbers overflow 64 bits is a bad one.
 - A bad line is reported before a phrase that's too long for a `never` rule.
-- `init` doesn't read rules.txt, and no command writes it.
+- `init` and `undo` don't read rules.txt, and no command writes it.
 - A practiced phrase that a rule shuts out isn't dealt, even as a repeat, and keeps its place in the
   record. To unmark it, she needs `--no-rules`.
 - `init` never replaces a list of steps.
