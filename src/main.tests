@@ -907,6 +907,21 @@ test "a deal that finds nothing mentions rules.txt just when she has rules" with
   })
 }
 
+test "show, mark and unmark mention rules.txt if she has rules and nothing fits" with scenarios {
+  command = "{each("show", "mark", "unmark")} 1"
+  plain = refused("no phrase fits these bars and accents")
+  with_tool(() => {
+    write_file("steps.txt", "step | 1 | step | shift\nstamp | 2 | stamp | shift\n")
+    write_file("practiced.json", old_record)
+    write_file("rules.txt", each("starts | &\n", "never | step | step\nnever | stamp | stamp"))
+    expect is_refused_for_rules(run_command("{command} --beats 2"), "no phrase fits")
+    expect is_refused_for_rules(run_command("{command} --beats 1/3"), "no phrase fits")
+    expect run_command("{command} --beats 1/3 --no-rules") == plain
+    write_file("rules.txt", "# none yet\n")
+    expect run_command("{command} --beats 1/3") == plain
+  })
+}
+
 test "a refusal names rules.txt, however long its path is" with scenarios {
   deep = "{"a".repeat(200)}/".repeat(10)
   (rules, words) = each((copy "starts | 1".bytes, "line 1"), (copy [u8(0xff)][..], "can't be read"))
