@@ -8,6 +8,8 @@ import ./steps { Step }
 
 const starter_steps: [u8] = embed "starter_steps.txt"
 
+pub fn exists(folder: Path) -> Bool { io.exists(folder) }
+
 fn steps_path(folder: Path) -> Path { "{folder}/steps.txt" }
 
 // Writes a list of steps for her to edit. It fails if she has one already.
@@ -68,8 +70,9 @@ fn save_practice(folder: Path, practice: Practice) {
   io.save(practice_path(folder), "{json.encode(practice)}\n")
 }
 
-// Saves the change whole or not at all, while other runs wait, and returns its result.
-pub fn change_practice<T>(folder: Path, change: fn(edit Practice) -> T) -> T {
+// Saves the change whole or not at all, while other runs wait, and returns its result. If the
+// change fails, nothing is saved.
+pub fn change_practice<T, E>(folder: Path, change: fn(edit Practice) -> T fails E) -> T {
   _lock = io.lock("{folder}/")
   var practice = read_practice(folder)
   outcome = change(edit practice)

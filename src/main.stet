@@ -13,7 +13,7 @@ import ./dependence
 import ./folder
 import ./footwork { Foot }
 import ./grid { Grid, Music, Phrase }
-import ./practice { Practice, spell, spells }
+import ./practice { NoDeal, Practice, spell, spells }
 import ./report
 import ./rules { Rules }
 
@@ -70,6 +70,7 @@ type Command =
   | init                          // write a steps.txt for you to edit
   | count                         // count the phrases
   | deal(Deal)                    // deal fresh phrases, and record them as practiced
+  | undo                          // take back the last deal
   | list(Page)                    // list the phrases by number
   | show(number: PhraseNumber)    // write out a phrase
   | depends                       // show which step the most phrases depend on
@@ -167,10 +168,16 @@ fn deal(home: Path, options: Options, wanted: Positive) -> Text {
   report.dealt(catalog, options.ending, hand, options.lead)
 }
 
+fn undo(home: Path) -> Text {
+  if not folder.exists(home) { fail NoDeal {} }
+  made_fresh = folder.change_practice(home, (edit practice) => practice.take_back())
+  report.taken_back(made_fresh)
+}
+
 fn mark(home: Path, catalog: Catalog, number: Nat) -> Text {
   chosen = catalog.look_up(number).phrase
   spelling = spell(catalog.grid, chosen)
-  folder.change_practice(home, (edit practice) => practice.record([spelling]))
+  folder.change_practice(home, (edit practice) => practice.mark(spelling))
   "Phrase {number} is practiced: {report.step_names(catalog.grid, chosen)}\n"
 }
 
@@ -204,6 +211,7 @@ fn run(options: Options) -> Text {
     }
     :count => report.counts(load_catalog(home, options), options.ending, folder.read_practice(home))
     :deal(wanted) => deal(home, options, wanted.phrases)
+    :undo => undo(home)
     :list(page) => {
       catalog = load_catalog(home, options)
       start = page.start?.value else catalog.first_number()

@@ -200,7 +200,8 @@ test "a name in the record matches whatever its case and spacing" with scenarios
     expect run_command("count").stdout.ends_with("1      0\n")
     expect run_command("deal").stdout.starts_with("No fresh phrases are left")
     expect run_command("unmark 1").exit_code == 0
-    expect read_file("practiced.json") == `{"phrases":[["dropped"]]}` + "\n"
+    expect read_file("practiced.json")
+      == `{"phrases":[["dropped"]],"last_deal":{"fresh":[]}}` + "\n"
   })
 }
 
@@ -280,7 +281,7 @@ test "the number of a dealt phrase shows it, and takes it back" with scenarios {
       expect run_command("unmark {number} {music}").stdout.starts_with("Phrase {number} is fresh")
     }
 
-    expect read_file("practiced.json") == `{"phrases":[]}` + "\n"
+    expect read_file("practiced.json") == `{"phrases":[],"last_deal":{"fresh":[]}}` + "\n"
   })
 }
 
@@ -487,10 +488,16 @@ test "whatever fails, the record is the old one or the new one" with scenarios {
 }
 
 test "a damaged record is reported, and left as it is" with scenarios {
-  damaged = each("", `{}`, `{"phrases":[["step"`, `{"phrases":[],"newer":1}`)
+  damaged = each(
+    "",
+    `{}`,
+    `{"phrases":[["step"`,
+    `{"phrases":[],"newer":1}`,
+    `{"phrases":[],"last_deal":{}}`,
+  )
   with_tool(() => {
     write_file("practiced.json", damaged)
-    outcome = run_command(each("mark 1", "unmark 1", "deal", "count", "list"))
+    outcome = run_command(each("mark 1", "unmark 1", "deal", "undo", "count", "list"))
     expect outcome.exit_code == 1 and outcome.stderr.contains("can't be read")
     expect read_file("practiced.json") == damaged
   })
@@ -499,7 +506,7 @@ test "a damaged record is reported, and left as it is" with scenarios {
 test "a record that can't be opened isn't taken for an empty one" with scenarios {
   with_tool(() => {
     write_file("practiced.json/stray", "")
-    outcome = run_command(each("mark 1", "unmark 1", "deal", "count", "list"))
+    outcome = run_command(each("mark 1", "unmark 1", "deal", "undo", "count", "list"))
     expect outcome == refused("\"./practiced.json\": it's a folder")
   })
 }
@@ -520,7 +527,9 @@ test "each folder has its own record" with scenarios {
     }
 
     expect read_file("practiced.json") == `{"phrases":[["step","step"]]}` + "\n"
-    expect read_file("waltz/practiced.json") == `{"phrases":[["stamp"],["stamp","stamp"]]}` + "\n"
+    expect read_file("waltz/practiced.json")
+      == `{"phrases":[["stamp"],["stamp","stamp"]],"last_deal":{"fresh":[["stamp","stamp"]]}}`
+        + "\n"
   })
 }
 
@@ -540,7 +549,8 @@ test "a deal whose output is lost stays practiced" with scenarios {
     process = start_command("deal --beats 1/2")
     process.close_output()
     expect process.wait_for_exit(1m) == 141
-    expect read_file("practiced.json") == `{"phrases":[["step"]]}` + "\n"
+    expect read_file("practiced.json")
+      == `{"phrases":[["step"]],"last_deal":{"fresh":[["step"]]}}` + "\n"
   })
 }
 
@@ -846,7 +856,7 @@ fn is_refused_for_rules(outcome: CommandResult, words: Str) -> Bool {
     and read_file("practiced.json") == old_record
 }
 
-test "a bad rule stops every command but init, unless she says --no-rules" with scenarios {
+test "a bad rule stops every command that counts, unless she says --no-rules" with scenarios {
   rules = "starts | 0\n\nnever | toe | stpe\n"
   with_tool(() => {
     write_file("steps.txt", toe_and_step)
@@ -911,7 +921,7 @@ test "show, mark and unmark mention rules.txt if she has rules and nothing fits"
   command = "{each("show", "mark", "unmark")} 1"
   plain = refused("no phrase fits these bars and accents")
   with_tool(() => {
-    write_file("steps.txt", "step | 1 | step | shift\nstamp | 2 | stamp | shift\n")
+    write_file("steps.txt", step_and_stamp)
     write_file("practiced.json", old_record)
     write_file("rules.txt", each("starts | &\n", "never | step | step\nnever | stamp | stamp"))
     expect is_refused_for_rules(run_command("{command} --beats 2"), "no phrase fits")
@@ -982,5 +992,120 @@ test "show, mark and unmark go by the numbers under her rules" with scenarios {
     expect run_command("show 2 --beats 1")
       == refused("there's no phrase 2. They're numbered from 1 to 1")
     expect read_file("practiced.json") == `{"phrases":[["toe"]]}` + "\n"
+  })
+}
+
+fn took_back(made_fresh: Str) -> CommandResult {
+  printed("Took back the last deal. Phrases made fresh: {made_fresh}")
+}
+
+fn no_deal() -> CommandResult { refused("there's no deal to take back") }
+
+const step_and_stamp = "step | 1 | step | shift\nstamp | 2 | stamp | shift\n"
+
+test "undo takes back the last deal that wasn't refused, and only once" with scenarios {
+  record = `{"phrases":[["step","step"]]}` + "\n"
+  with_tool(() => {
+    write_file("cellar/steps.txt", step_and_stamp)
+    write_file("cellar/practiced.json", record)
+    write_file("cellar/rules.txt", "sometimes | stamp\n")
+    expect run_command("undo --folder cellar") == no_deal()
+    expect run_command("deal --beats 2 --no-rules --folder cellar") == printed("""
+      Phrase 2 leaves the left foot free, so it repeats on the other side.
+      bar  count  foot   step   sounds
+        1  1      right  stamp  stamp
+
+      Fresh phrases left: 0
+      """)
+    expect run_command("deal --beats 1/3 --no-rules --folder cellar")
+      == refused("no phrase fits. Try fewer accents, another ending or more steps")
+    expect run_command("undo --folder cellar") == took_back("1")
+    expect run_command("undo --folder cellar") == no_deal()
+    expect run_command("list --beats 2 --no-rules --folder cellar") == printed("""
+      number  ending    fresh  steps
+           1  loops     no     step, step
+           2  switches  yes    stamp
+      """)
+    expect read_file("cellar/practiced.json") == record
+  })
+}
+
+test "undo needs no options, steps or rules, however large the hand was" with scenarios {
+  with_tool(() => {
+    expect run_command("deal -n 1000 --bars 2 --accents 1").exit_code == 0
+    write_file("steps.txt", [u8(0xff)])
+    write_file("rules.txt/stray", "")
+    expect run_command("undo") == took_back("1,000")
+    expect read_file("practiced.json") == `{"phrases":[]}` + "\n"
+  })
+}
+
+test "each folder has its own last deal" with scenarios {
+  with_tool(() => {
+    write_file("waltz/steps.txt", mixed_steps)
+    expect run_command("deal -n 2").exit_code == 0
+    expect run_command("undo --folder waltz") == no_deal()
+    expect run_command("deal -n 3 --folder waltz").exit_code == 0
+    expect run_command("undo") == took_back("2")
+    expect run_command("undo --folder waltz") == took_back("3")
+  })
+}
+
+test "an undo that's refused writes nothing" with scenarios {
+  typed = `{ "phrases": [["STEP"]] }`
+  with_tool(() => {
+    expect run_command("undo") == no_deal() and read_file("practiced.json") is none
+    expect run_command("undo --folder nowhere") == no_deal()
+    write_file("practiced.json", typed)
+    expect run_command("undo") == no_deal() and read_file("practiced.json") == typed
+  })
+}
+
+test "undo keeps what she has marked since, and doesn't count what she has unmarked"
+    with scenarios {
+  with_tool(() => {
+    for command in ["deal -n 4", "mark 1", "unmark 2"] {
+      expect run_command("{command} --beats 1").exit_code == 0
+    }
+
+    expect run_command("mark 1 --beats 1/3").exit_code == 0
+    expect run_command("undo") == took_back("2")
+    expect read_file("practiced.json") == `{"phrases":[["step","step"],["hop"]]}` + "\n"
+  })
+}
+
+test "a deal's repeats stay practiced, and the deal before it stands" with scenarios {
+  earlier = each(3, 4)
+  with_tool(() => {
+    expect run_command("deal -n {earlier} --beats 1").exit_code == 0
+    expect run_command("deal -n 1000 --beats 1").exit_code == 0
+    expect run_command("undo") == took_back("{4 - earlier}")
+    expect run_command("undo") == no_deal()
+    expect unpadded_lines(run_command("count --beats 1")).last() == "in all 4 {4 - earlier}"
+  })
+}
+
+fn edit_record(from: Str, to: Str) {
+  record = read_file("practiced.json") else panic("she has a record")
+  write_file("practiced.json", record.replace(from, to))
+}
+
+// She has practiced toe, and is then dealt step and stamp.
+table Renaming    | from: Str | to: Str | made_fresh: Str | phrases_left: Str {
+  to_a_new_name   | "step"    | " Walk" | "2"             | `["toe"]`
+  within_the_hand | "step"    | "STAMP" | "1"             | `["toe"]`
+  into_the_hand   | "toe"     | "Step"  | "1"             | `["step"],["step"]`
+  out_of_the_hand | "step"    | "toe"   | "1"             | `["toe"],["toe"]`
+}
+
+test "undo follows a step that she renames in the record" with scenarios {
+  renaming = each(Renaming.all)
+  with_tool(() => {
+    write_file("steps.txt", "{toe_and_step}stamp | 1 | stamp | shift")
+    expect run_command("mark 1 --beats 1").exit_code == 0
+    expect run_command("deal -n 2 --beats 1").exit_code == 0
+    edit_record(renaming.from, renaming.to)
+    expect run_command("undo") == took_back(renaming.made_fresh)
+    expect read_file("practiced.json") == `{"phrases":[` + renaming.phrases_left + "]}\n"
   })
 }

@@ -19,8 +19,13 @@ pub fn spell(grid: Grid, phrase: [Int]) -> Spelling {
   phrase.map(index => grid.moves[index].step.key)
 }
 
-// The phrase that she has left alone the longest comes first.
-pub type Practice { pub readonly phrases: List<Spelling> }
+// What an undo has to take back. A phrase leaves it once she marks or unmarks that phrase.
+pub data LastDeal { fresh: List<Spelling> }
+
+pub type Practice {
+  pub readonly phrases: List<Spelling>,  // The one that she has left alone the longest comes first.
+  pub readonly last_deal: LastDeal? = none,
+}
 
 pub Practice is Json { is_saved = true }
 
@@ -32,11 +37,18 @@ pub spec fn Practice.has_keys_for(self, written: Practice) -> Bool {
     and every at, names in written.phrases { @phrases[at] == names.map(name => key_of(name)) }
 }
 
+fn keys_of(names: [Text]) -> Spelling { names.map(name => key_of(name)) }
+
+fn LastDeal.with_keys(self) -> LastDeal { LastDeal { fresh: @fresh.map(names => keys_of(names)) } }
+
 // She may have typed names into the file herself, to keep the history of a step that she renamed.
 pub fn Practice.with_keys(self) -> Practice {
   claim result.has_keys_for(self)
 
-  Practice { phrases: @phrases.map(names => names.map(name => key_of(name))) }
+  Practice {
+    phrases: @phrases.map(names => keys_of(names)),
+    last_deal: @last_deal.map(deal => deal.with_keys()),
+  }
 }
 
 pub spec fn Practice.includes(self, grid: Grid, phrase: [Int]) -> Bool {
@@ -56,7 +68,7 @@ pub proof fn rules_make_nothing_fresh(
   claim practice.includes(a, phrase) == practice.includes(b, phrase)
 }
 
-// Makes these the most recently practiced phrases.
+// Makes these the most recently practiced phrases, and her last deal.
 pub fn Practice.record(edit self, danced: [Spelling]) {
   claim every phrase: Spelling {
     @phrases.has(phrase) == ((old @phrases).has(phrase) or danced.has(phrase))
@@ -65,8 +77,22 @@ pub fn Practice.record(edit self, danced: [Spelling]) {
   claim @phrases == (old @phrases).filter(phrase => not danced.has(phrase)) + danced
 
   again = Set.of(danced)
+  stale = Set.of(@phrases.filter(phrase => again.has(phrase)))
+  @last_deal = LastDeal { fresh: danced.filter(phrase => not stale.has(phrase)) }
   @phrases.retain(phrase => not again.has(phrase))
   @phrases.extend(danced)
+}
+
+// Takes a phrase out of the record, and out of the last deal.
+fn Practice.remove(edit self, removed: Spelling) {
+  if edit @last_deal is some(deal) { deal.fresh.retain(phrase => phrase != removed) }
+  @phrases.retain(phrase => phrase != removed)
+}
+
+// Makes this the most recently practiced phrase, which no undo will change.
+pub fn Practice.mark(edit self, danced: Spelling) {
+  @remove(danced)
+  @phrases.push(danced)
 }
 
 // Returns whether the phrase was practiced.
@@ -77,8 +103,34 @@ pub fn Practice.forget(edit self, skipped: Spelling) -> Bool {
   }
 
   was_practiced = @phrases.has(skipped)
-  @phrases.retain(phrase => phrase != skipped)
+  @remove(skipped)
   was_practiced
+}
+
+pub data NoDeal {}
+
+pub NoDeal is Shown {
+  fn text(self) -> LogLine { "there's no deal to take back" }
+}
+
+// Takes back the last deal, and returns how many phrases that made fresh.
+pub fn Practice.take_back(edit self) -> Int {
+  deal = @last_deal.take() else fail NoDeal {}
+
+  // Renaming a step in the record can turn an older phrase into a second copy of a dealt one. That
+  // copy isn't the deal's, so the phrase stays practiced.
+  var copies = Map<Spelling, Int>()
+  for phrase in @phrases { copies.increment(phrase) }
+
+  var freed = Set<Spelling>()
+  for phrase in deal.fresh {
+    edit left = copies.get(phrase) else continue
+    left -= 1
+    if left == 0 { freed.add(phrase) }
+  }
+
+  @phrases.retain(phrase => not freed.has(phrase))
+  freed.size
 }
 
 test "practicing a phrase again moves it to the end" {

@@ -133,6 +133,10 @@ pub fn dealt(catalog: Catalog, ending: Ending?, hand: Hand, lead: Foot) -> Text 
   parts.join("\n")
 }
 
+pub fn taken_back(made_fresh: Int) -> Text {
+  "Took back the last deal. Phrases made fresh: {made_fresh.with_commas()}\n"
+}
+
 // A line for each phrase with this ending, from the number `start` on, up to `limit` lines.
 pub fn listing(
   catalog: Catalog,

@@ -27,6 +27,7 @@ expect_text out 'in all'
 
 expect_exit 0 "$PROGRAM" --help
 expect_text out usage
+expect_text out undo
 
 # A rules.txt may be a link within its folder, but not out of it, or to nothing.
 expect_exit 0 "$PROGRAM" init --folder studio
