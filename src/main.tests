@@ -201,7 +201,7 @@ test "a name in the record matches whatever its case and spacing" with scenarios
     expect run_command("deal").stdout.starts_with("No fresh phrases are left")
     expect run_command("unmark 1").exit_code == 0
     expect read_file("practiced.json")
-      == `{"phrases":[["dropped"]],"last_deal":{"fresh":[]}}` + "\n"
+      == `{"phrases":[["dropped"]],"last_deal":{"fresh":[],"repeats":[]}}` + "\n"
   })
 }
 
@@ -281,7 +281,8 @@ test "the number of a dealt phrase shows it, and takes it back" with scenarios {
       expect run_command("unmark {number} {music}").stdout.starts_with("Phrase {number} is fresh")
     }
 
-    expect read_file("practiced.json") == `{"phrases":[],"last_deal":{"fresh":[]}}` + "\n"
+    expect read_file("practiced.json")
+      == `{"phrases":[],"last_deal":{"fresh":[],"repeats":[]}}` + "\n"
   })
 }
 
@@ -374,7 +375,7 @@ test "depends counts only the phrases with the ending" with scenarios {
 }
 
 type SmallNumber = Int where 1 <= it <= 6
-type Action = deal(SmallNumber) | mark(SmallNumber) | unmark(SmallNumber)
+type Action = deal(SmallNumber) | mark(SmallNumber) | unmark(SmallNumber) | undo
 data Turn { stress: Stress, action: Action }
 
 fn dealt_numbers(outcome: CommandResult) -> List<Int> {
@@ -384,7 +385,8 @@ fn dealt_numbers(outcome: CommandResult) -> List<Int> {
 test "the record follows a plain list as the accents change" (meter: Meter, turns: [Turn; 8])
     with scenarios {
   with_tool(() => {
-    var danced = List<List<Int>>()
+    // `undealt` is what she'd have practiced without her last deal, if she can take one back.
+    var danced = List<List<Int>>(), undealt: List<List<Int>>? = none
     for turn in turns {
       world = World { choices: varied_steps, meter, stress: turn.stress }
       phrases = numbered_phrases(world)
@@ -395,15 +397,23 @@ test "the record follows a plain list as the accents change" (meter: Meter, turn
           hand = dealt_numbers(run_in(world, "deal -n {wanted}")).map(number => phrases[number - 1])
           expect not hand[..fresh_size].any(phrase => danced.has(phrase))
           expect hand[fresh_size..] == stale.first_items(wanted - fresh_size)
+          undealt = danced
           danced = danced.filter(phrase => not hand.has(phrase)) + hand
         }
         :mark(number) | :unmark(number) => {
           command = if turn.action is :mark(_) { "mark" } else { "unmark" }
           expect run_in(world, "{command} {number}").exit_code == Int(number > phrases.size)
           if phrases.get(number - 1) is some(chosen) {
-            danced.retain(phrase => phrase != chosen)
-            if turn.action is :mark(_) { danced.push(chosen) }
+            marked: List<List<Int>> = if turn.action is :mark(_) { [chosen] } else { [] }
+            danced = danced.filter(phrase => phrase != chosen) + marked
+            undealt = undealt.map(earlier => earlier.filter(phrase => phrase != chosen) + marked)
           }
+        }
+        :undo => if undealt.take() is some(earlier) {
+          expect run_command("undo") == took_back("{danced.size - earlier.size}")
+          danced = earlier
+        } else {
+          expect run_command("undo") == no_deal()
         }
       }
 
@@ -528,7 +538,7 @@ test "each folder has its own record" with scenarios {
 
     expect read_file("practiced.json") == `{"phrases":[["step","step"]]}` + "\n"
     expect read_file("waltz/practiced.json")
-      == `{"phrases":[["stamp"],["stamp","stamp"]],"last_deal":{"fresh":[["stamp","stamp"]]}}`
+      == `{"phrases":[["stamp"],["stamp","stamp"]],"last_deal":{"fresh":[["stamp","stamp"]],"repeats":[]}}`
         + "\n"
   })
 }
@@ -550,7 +560,7 @@ test "a deal whose output is lost stays practiced" with scenarios {
     process.close_output()
     expect process.wait_for_exit(1m) == 141
     expect read_file("practiced.json")
-      == `{"phrases":[["step"]],"last_deal":{"fresh":[["step"]]}}` + "\n"
+      == `{"phrases":[["step"]],"last_deal":{"fresh":[["step"]],"repeats":[]}}` + "\n"
   })
 }
 
@@ -1082,6 +1092,18 @@ test "a deal's repeats stay practiced, and the deal before it stands" with scena
     expect run_command("undo") == took_back("{4 - earlier}")
     expect run_command("undo") == no_deal()
     expect unpadded_lines(run_command("count --beats 1")).last() == "in all 4 {4 - earlier}"
+  })
+}
+
+test "an undo puts the repeats back among what she has left alone the longest" with scenarios {
+  with_tool(() => {
+    write_file("steps.txt", with_stamp)
+    for number in [3, 5, 1, 4, 2] { expect run_command("mark {number} --beats 1").exit_code == 0 }
+    expect dealt_numbers(run_command("deal -n 3 --beats 1 --ending loops")) == [3, 1, 4]
+    expect run_command("mark 1 --beats 1").exit_code == 0
+    edit_record("hop", "HOP")
+    expect run_command("undo") == took_back("0")
+    expect dealt_numbers(run_command("deal -n 5 --beats 1")) == [3, 5, 4, 2, 1]
   })
 }
 

@@ -19,8 +19,12 @@ pub fn spell(grid: Grid, phrase: [Int]) -> Spelling {
   phrase.map(index => grid.moves[index].step.key)
 }
 
+// A phrase that was dealt again. Its place is how many of the phrases that weren't dealt came
+// before it in the record.
+pub data Repeat { phrase: Spelling, place: Size }
+
 // What an undo has to take back. A phrase leaves it once she marks or unmarks that phrase.
-pub data LastDeal { fresh: List<Spelling> }
+pub data LastDeal { fresh: List<Spelling>, repeats: List<Repeat> }
 
 pub type Practice {
   pub readonly phrases: List<Spelling>,  // The one that she has left alone the longest comes first.
@@ -39,7 +43,12 @@ pub spec fn Practice.has_keys_for(self, written: Practice) -> Bool {
 
 fn keys_of(names: [Text]) -> Spelling { names.map(name => key_of(name)) }
 
-fn LastDeal.with_keys(self) -> LastDeal { LastDeal { fresh: @fresh.map(names => keys_of(names)) } }
+fn LastDeal.with_keys(self) -> LastDeal {
+  LastDeal {
+    fresh: @fresh.map(names => keys_of(names)),
+    repeats: @repeats.map(repeat => Repeat { ..repeat, phrase: keys_of(repeat.phrase) }),
+  }
+}
 
 // She may have typed names into the file herself, to keep the history of a step that she renamed.
 pub fn Practice.with_keys(self) -> Practice {
@@ -68,6 +77,15 @@ pub proof fn rules_make_nothing_fresh(
   claim practice.includes(a, phrase) == practice.includes(b, phrase)
 }
 
+fn find_repeats(phrases: [Spelling], dealt: Set<Spelling>) -> List<Repeat> {
+  var repeats = List<Repeat>()
+  for at, phrase in phrases {
+    if dealt.has(phrase) { repeats.push(Repeat { phrase, place: at - repeats.size }) }
+  }
+
+  repeats
+}
+
 // Makes these the most recently practiced phrases, and her last deal.
 pub fn Practice.record(edit self, danced: [Spelling]) {
   claim every phrase: Spelling {
@@ -77,15 +95,26 @@ pub fn Practice.record(edit self, danced: [Spelling]) {
   claim @phrases == (old @phrases).filter(phrase => not danced.has(phrase)) + danced
 
   again = Set.of(danced)
-  stale = Set.of(@phrases.filter(phrase => again.has(phrase)))
-  @last_deal = LastDeal { fresh: danced.filter(phrase => not stale.has(phrase)) }
+  repeats = find_repeats(@phrases, again)
+  stale = Set.of(repeats.map(repeat => repeat.phrase))
+  @last_deal = LastDeal { fresh: danced.filter(phrase => not stale.has(phrase)), repeats }
   @phrases.retain(phrase => not again.has(phrase))
   @phrases.extend(danced)
 }
 
 // Takes a phrase out of the record, and out of the last deal.
 fn Practice.remove(edit self, removed: Spelling) {
-  if edit @last_deal is some(deal) { deal.fresh.retain(phrase => phrase != removed) }
+  if edit @last_deal is some(deal) {
+    deal.fresh.retain(phrase => phrase != removed)
+    deal.repeats.retain(repeat => repeat.phrase != removed)
+    for at, phrase in reverse @phrases {
+      if phrase != removed { continue }
+      for edit repeat in deal.repeats {
+        if at < repeat.place { repeat.place -= 1 }
+      }
+    }
+  }
+
   @phrases.retain(phrase => phrase != removed)
 }
 
@@ -113,6 +142,26 @@ pub NoDeal is Shown {
   fn text(self) -> LogLine { "there's no deal to take back" }
 }
 
+// Moves each repeat back to its place, just ahead of the phrase that has that position now.
+fn put_back(edit phrases: List<Spelling>, repeats: [Repeat]) {
+  var turns = Map<Spelling, Int>()
+  for turn, repeat in reverse repeats { turns[repeat.phrase] = turn }
+
+  var ranked = List<((Int, Int), Spelling)>()
+  for at, phrase in phrases {
+    rank: (Int, Int) = if turns.get(phrase) is some(turn) {
+      (repeats[turn].place, turn)
+    } else {
+      (at, repeats.size)
+    }
+
+    ranked.push((rank, phrase))
+  }
+
+  ranked.sort_by(((rank, _)) => rank)
+  phrases = ranked.map(((_, phrase)) => phrase)
+}
+
 // Takes back the last deal, and returns how many phrases that made fresh.
 pub fn Practice.take_back(edit self) -> Int {
   deal = @last_deal.take() else fail NoDeal {}
@@ -130,6 +179,7 @@ pub fn Practice.take_back(edit self) -> Int {
   }
 
   @phrases.retain(phrase => not freed.has(phrase))
+  put_back(edit @phrases, deal.repeats)
   freed.size
 }
 
