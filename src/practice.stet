@@ -41,23 +41,27 @@ pub spec fn Practice.has_keys_for(self, written: Practice) -> Bool {
     and every at, names in written.phrases { @phrases[at] == names.map(name => key_of(name)) }
 }
 
-fn keys_of(names: [Text]) -> Spelling { names.map(name => key_of(name)) }
-
-fn LastDeal.with_keys(self) -> LastDeal {
-  LastDeal {
-    fresh: @fresh.map(names => keys_of(names)),
-    repeats: @repeats.map(repeat => Repeat { ..repeat, phrase: keys_of(repeat.phrase) }),
+// A record has the same few names over and over, so `known` keeps those that are their own keys.
+fn to_keys(edit names: Spelling, edit known: Set<Text>) {
+  for edit name in names {
+    if known.has(name) { continue }
+    key = key_of(name)
+    if key == name { known.add(key) } else { name = key }
   }
 }
 
 // She may have typed names into the file herself, to keep the history of a step that she renamed.
-pub fn Practice.with_keys(self) -> Practice {
-  claim result.has_keys_for(self)
+pub fn Practice.with_keys(take self) -> Practice {
+  claim result.has_keys_for(old self)
 
-  Practice {
-    phrases: @phrases.map(names => keys_of(names)),
-    last_deal: @last_deal.map(deal => deal.with_keys()),
+  var known = Set<Text>()
+  for edit names in @phrases { to_keys(edit names, edit known) }
+  if edit @last_deal is some(deal) {
+    for edit names in deal.fresh { to_keys(edit names, edit known) }
+    for edit repeat in deal.repeats { to_keys(edit repeat.phrase, edit known) }
   }
+
+  self
 }
 
 pub spec fn Practice.includes(self, grid: Grid, phrase: [Int]) -> Bool {
