@@ -1131,3 +1131,45 @@ test "undo follows a step that she renames in the record" with scenarios {
     expect read_file("practiced.json") == `{"phrases":[` + renaming.phrases_left + "]}\n"
   })
 }
+
+// Leaves a last deal of one repeat and three fresh phrases.
+fn deal_a_mixed_hand() {
+  expect run_command("mark 1 --beats 1").exit_code == 0
+  expect run_command("mark 1 --beats 3/2").exit_code == 0
+  expect run_command("deal -n 4 --beats 1").exit_code == 0
+}
+
+test "whatever fails, an undo is saved whole or not at all" with scenarios {
+  with_tool(() => {
+    deal_a_mixed_hand()
+    check_all_or_nothing("undo")
+  })
+}
+
+test "an undo takes turns with any other change to the record" with scenarios {
+  other = each(Writer.all.map(writer => "{writer.arguments}") + ["undo"])
+  (first, second) = each(("undo", other[..]), (other[..], "undo"))
+  with_tool(() => {
+    deal_a_mixed_hand()
+    check_concurrent(first, second)
+  })
+}
+
+test "no command but a deal that's made changes which deal is the last" with scenarios {
+  with_tool(() => {
+    deal_a_mixed_hand()
+    for command in ["count", "list", "show 1", "depends", "mark 1", "unmark 1", "unmark 1"] {
+      expect run_command(command).exit_code == 0
+    }
+
+    for command in ["init", "deal --accents 5", "deal --beats 1 --ending switches", "mark 0"] {
+      expect run_command(command).exit_code == 1
+    }
+
+    for command in ["deal -n 0", "undo 2", "undo --beats 6/8", "undo --bars 1001"] {
+      expect run_command(command).exit_code == 2
+    }
+
+    expect run_command("undo") == took_back("3")
+  })
+}

@@ -28,6 +28,20 @@ printf 'step | 1/4 | step | shift\ndig | 1/4 | dig | stay\n' > steps.txt
 "$PROGRAM" deal > dealt
 grep -q '^No fresh phrases are left' dealt
 
+# Taking back a deal of half of them, all repeats, puts each where it was.
+"$PROGRAM" undo > /dev/null
+cp practiced.json before
+"$PROGRAM" deal -n 65536 --ending loops > /dev/null
+[ "$("$PROGRAM" undo)" = 'Took back the last deal. Phrases made fresh: 0' ]
+cmp before practiced.json
+
+# Taking back a deal of them all, when all were fresh, leaves nothing practiced.
+rm practiced.json
+"$PROGRAM" deal -n 65536 > /dev/null
+[ "$("$PROGRAM" undo)" = 'Took back the last deal. Phrases made fresh: 65,536' ]
+[ "$(cat practiced.json)" = '{"phrases":[]}' ]
+mv before practiced.json
+
 # A number is taken back however long it is. This one has over 5,000 digits.
 mkdir longest
 { cat steps.txt; echo 'toe | 1/4 | toe | stay'; } > longest/steps.txt
@@ -77,6 +91,7 @@ number=$(awk 'NR == 1 { print $2 }' dealt)
 "$PROGRAM" list --from "$number" -n 200 --bars 32 --folder ruled > listed
 sed -n 2p listed | grep -q "^$number .* no "
 sed 's/^never | //; s/ | /","/g; s/.*/"&"/' ruled/rules.txt > banned
-tr -d '\n' < ruled/practiced.json | sed 's/\],\[/\n/g' | sed 's/.*\[//; s/\].*//; s/.*/&,&/' > twice
+sed 's/,"last_deal".*//' ruled/practiced.json > phrases
+sed 's/\],\[/\n/g' phrases | sed 's/.*\[//; s/\].*//; s/.*/&,&/' > twice
 [ "$(grep -c . twice)" -eq 201 ]
 [ "$(grep -cFf banned twice)" -eq 0 ]
