@@ -9,7 +9,7 @@ import ./catalog {
   no_two_phrases_share_a_number, number_of, phrase_count, phrases_are_listed_by_number,
 }
 import ./grid { Grid, Phrase }
-import ./practice { Practice, spell, spells }
+import ./practice { Practice, Spelling, spell, spells }
 
 pub spec fn has_distinct_keys(grid: Grid) -> Bool { grid.moves.all_distinct(move => move.step.key) }
 
@@ -250,6 +250,12 @@ pub fn deal(
   claim every spelling in practice.phrases {
     (old practice).phrases.has(spelling)
       or any dealt in result.fresh + result.repeats { spells(spelling, grid, dealt.phrase) }
+  }
+
+  // An undo would leave just what she had practiced before.
+  claim practice.last_deal is not none
+  claim every spelling: Spelling {
+    practice.outlasts_undo(spelling) == (old practice).phrases.has(spelling)
   }
 
   var rng = random.new(seed)

@@ -48,7 +48,9 @@ fn practice_path(folder: Path) -> Path { "{folder}/practiced.json" }
 // Only a missing file means that nothing is practiced. Saving over a damaged one would erase it.
 pub fn read_practice(folder: Path) -> Practice {
   claim if succeeds {
-    (io.read failed io.Error { reason: :missing, .. } and result.phrases.is_empty())
+    (io.read failed io.Error { reason: :missing, .. }
+        and result.phrases.is_empty()
+        and result.last_deal is none)
       or any io.read(_, _) returned saved {
         json.decode_saved<Practice>(saved) returns written and result.has_keys_for(written)
       }

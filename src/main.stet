@@ -13,18 +13,22 @@ import ./dependence
 import ./folder
 import ./footwork { Foot }
 import ./grid { Grid, Music, Phrase }
-import ./practice { NoDeal, Practice, spell, spells }
+import ./practice { NoDeal, Practice, Spelling, is_count_made_fresh, spell, spells }
 import ./report
 import ./rules { Rules }
 
-// No command saves a record that it hasn't read, or that lacks a phrase which she didn't unmark.
+// No command saves a record that it hasn't read, or that lacks a phrase which she didn't unmark or
+// take back.
 claim before folder.save_practice(_, now) {
   last folder.read_practice returned was and every spelling in was.phrases {
-    now.phrases.has(spelling) or Practice.forget(_, spelling) called
+    now.phrases.has(spelling)
+      or Practice.forget(_, spelling) called
+      or (Practice.take_back called and not was.outlasts_undo(spelling))
   }
 }
 
 claim never uses Practice.forget except [unmark]
+claim never uses Practice.take_back except [undo]
 claim never uses files except [files.read, io.lock, folder.create, folder.save_practice]
 
 // No command counts a phrase of more than 1,000 bars, or of more than 4,000 beats.
@@ -149,6 +153,13 @@ fn deal(home: Path, options: Options, wanted: Positive) -> Text {
       and (shown.repeats.is_empty() or shown.fresh_left.value() == 0)
   }
 
+  // What's saved can be taken back, and that would leave just what was in her file.
+  claim before folder.save_practice(_, now) {
+    last folder.read_practice returned was
+      and now.last_deal is not none
+      and every spelling: Spelling { now.outlasts_undo(spelling) == was.phrases.has(spelling) }
+  }
+
   catalog = load_catalog(home, options)
   if catalog.count(options.ending).is_zero() {
     if catalog.grid.has_rules() {
@@ -169,6 +180,24 @@ fn deal(home: Path, options: Options, wanted: Positive) -> Text {
 }
 
 fn undo(home: Path) -> Text {
+  claim folder.read_steps never called and folder.read_rules never called
+
+  // It's reported only after its one save, with just the number of phrases that her record lost.
+  claim folder.save_practice.calls.size <= 1
+  claim before report.taken_back(number) {
+    last folder.read_practice returned was
+      and last folder.save_practice(_, now) returned _
+      and is_count_made_fresh(number, was, now)
+  }
+
+  // It saves nothing unless there's a deal to take back, and then it leaves no trace of that deal.
+  claim before folder.save_practice(_, now) {
+    last folder.read_practice returned was
+      and was.last_deal is not none
+      and now.last_deal is none
+      and every spelling: Spelling { now.phrases.has(spelling) == was.outlasts_undo(spelling) }
+  }
+
   if not folder.exists(home) { fail NoDeal {} }
   made_fresh = folder.change_practice(home, (edit practice) => practice.take_back())
   report.taken_back(made_fresh)

@@ -35,14 +35,26 @@ pub Practice is Json { is_saved = true }
 
 pub fn Practice.new() -> Practice { Practice { phrases: [] } }
 
-// Whether this has just the phrases that were written, in order, with a key for each name.
+spec fn are_keys_for(phrases: [Spelling], written: [Spelling]) -> Bool {
+  phrases.size == written.size
+    and every at, names in written { phrases[at] == names.map(name => key_of(name)) }
+}
+
+// Whether this has just the phrases that were written, in order, with a key for each name. The same
+// goes for the last deal's fresh ones.
 pub spec fn Practice.has_keys_for(self, written: Practice) -> Bool {
-  @phrases.size == written.phrases.size
-    and every at, names in written.phrases { @phrases[at] == names.map(name => key_of(name)) }
+  are_keys_for(@phrases, written.phrases) and match written.last_deal {
+    some(typed) => @last_deal is some(deal) and are_keys_for(deal.fresh, typed.fresh)
+    none => @last_deal is none
+  }
 }
 
 // A record has the same few names over and over, so `known` keeps those that are their own keys.
 fn to_keys(edit names: Spelling, edit known: Set<Text>) {
+  proved require every name in known { key_of(name) == name }
+  claim every name in known { key_of(name) == name }
+  claim names == (old names).map(name => key_of(name))
+
   for edit name in names {
     if known.has(name) { continue }
     key = key_of(name)
@@ -68,6 +80,23 @@ pub spec fn Practice.includes(self, grid: Grid, phrase: [Int]) -> Bool {
   any spelling in @phrases { spells(spelling, grid, phrase) }
 }
 
+spec fn copies(phrases: [Spelling], phrase: Spelling) -> Int {
+  claim result >= 0 and (result > 0) == phrases.has(phrase)
+
+  phrases.count(other => other == phrase)
+}
+
+proof fn copies_kept(phrases: [Spelling], keep: fn(Spelling) -> Bool, phrase: Spelling) {
+  claim copies(phrases.filter(keep), phrase)
+    == if keep(phrase) { copies(phrases, phrase) } else { 0 }
+}
+
+// Whether a phrase would be practiced without her last deal.
+pub spec fn Practice.outlasts_undo(self, phrase: Spelling) -> Bool {
+  deal = @last_deal else return @phrases.has(phrase)
+  copies(@phrases, phrase) > copies(deal.fresh, phrase)
+}
+
 // Her rules have no say in what's practiced: any two grids of the same steps agree on it.
 pub proof fn rules_make_nothing_fresh(
   practice: Practice,
@@ -82,6 +111,10 @@ pub proof fn rules_make_nothing_fresh(
 }
 
 fn find_repeats(phrases: [Spelling], dealt: Set<Spelling>) -> List<Repeat> {
+  claim every phrase: Spelling {
+    result.any(repeat => repeat.phrase == phrase) == (phrases.has(phrase) and dealt.has(phrase))
+  }
+
   var repeats = List<Repeat>()
   for at, phrase in phrases {
     if dealt.has(phrase) { repeats.push(Repeat { phrase, place: at - repeats.size }) }
@@ -98,6 +131,20 @@ pub fn Practice.record(edit self, danced: [Spelling]) {
 
   claim @phrases == (old @phrases).filter(phrase => not danced.has(phrase)) + danced
 
+  // An undo would leave just what she had practiced before.
+  claim @last_deal is not none
+  claim every phrase: Spelling { @outlasts_undo(phrase) == (old @phrases).has(phrase) } by {
+    copies_kept(old @phrases, other => not danced.has(other), phrase)
+    copies_kept(danced, other => not (old @phrases).has(other), phrase)
+    count_join(
+      (old @phrases).filter(other => not danced.has(other)),
+      danced,
+      other => other == phrase,
+    )
+    prove @last_deal is some(deal)
+      and deal.fresh == danced.filter(other => not (old @phrases).has(other))
+  }
+
   again = Set.of(danced)
   repeats = find_repeats(@phrases, again)
   stale = Set.of(repeats.map(repeat => repeat.phrase))
@@ -106,17 +153,32 @@ pub fn Practice.record(edit self, danced: [Spelling]) {
   @phrases.extend(danced)
 }
 
+// Drops a phrase from the repeats, and moves up each one that it came before in the record.
+fn close_gaps(edit repeats: List<Repeat>, phrases: [Spelling], removed: Spelling) {
+  repeats.retain(repeat => repeat.phrase != removed)
+  for at, phrase in reverse phrases {
+    if phrase != removed { continue }
+    for edit repeat in repeats {
+      if at < repeat.place { repeat.place -= 1 }
+    }
+  }
+}
+
 // Takes a phrase out of the record, and out of the last deal.
 fn Practice.remove(edit self, removed: Spelling) {
+  claim @phrases == (old @phrases).filter(phrase => phrase != removed)
+  claim (@last_deal is none) == (old @last_deal is none)
+  claim if @last_deal is some(deal) { not deal.fresh.has(removed) }
+  claim every phrase: Spelling {
+    @outlasts_undo(phrase) == ((old self).outlasts_undo(phrase) and phrase != removed)
+  } by {
+    copies_kept(old @phrases, other => other != removed, phrase)
+    if old @last_deal is some(deal) { copies_kept(deal.fresh, other => other != removed, phrase) }
+  }
+
   if edit @last_deal is some(deal) {
     deal.fresh.retain(phrase => phrase != removed)
-    deal.repeats.retain(repeat => repeat.phrase != removed)
-    for at, phrase in reverse @phrases {
-      if phrase != removed { continue }
-      for edit repeat in deal.repeats {
-        if at < repeat.place { repeat.place -= 1 }
-      }
-    }
+    close_gaps(edit deal.repeats, @phrases, removed)
   }
 
   @phrases.retain(phrase => phrase != removed)
@@ -124,6 +186,12 @@ fn Practice.remove(edit self, removed: Spelling) {
 
 // Makes this the most recently practiced phrase, which no undo will change.
 pub fn Practice.mark(edit self, danced: Spelling) {
+  claim @phrases == (old @phrases).filter(phrase => phrase != danced) + [danced]
+  claim (@last_deal is none) == (old @last_deal is none)
+  claim every phrase: Spelling {
+    @outlasts_undo(phrase) == ((old self).outlasts_undo(phrase) or phrase == danced)
+  }
+
   @remove(danced)
   @phrases.push(danced)
 }
@@ -133,6 +201,11 @@ pub fn Practice.forget(edit self, skipped: Spelling) -> Bool {
   claim result == (old @phrases).has(skipped)
   claim every phrase: Spelling {
     @phrases.has(phrase) == ((old @phrases).has(phrase) and phrase != skipped)
+  }
+
+  claim (@last_deal is none) == (old @last_deal is none)
+  claim every phrase: Spelling {
+    @outlasts_undo(phrase) == ((old self).outlasts_undo(phrase) and phrase != skipped)
   }
 
   was_practiced = @phrases.has(skipped)
@@ -148,6 +221,8 @@ pub NoDeal is Shown {
 
 // Moves each repeat back to its place, just ahead of the phrase that has that position now.
 fn put_back(edit phrases: List<Spelling>, repeats: [Repeat]) {
+  claim every phrase: Spelling { phrases.has(phrase) == (old phrases).has(phrase) }
+
   var turns = Map<Spelling, Int>()
   for turn, repeat in reverse repeats { turns[repeat.phrase] = turn }
 
@@ -166,22 +241,58 @@ fn put_back(edit phrases: List<Spelling>, repeats: [Repeat]) {
   phrases = ranked.map(((_, phrase)) => phrase)
 }
 
-// Takes back the last deal, and returns how many phrases that made fresh.
-pub fn Practice.take_back(edit self) -> Int {
-  deal = @last_deal.take() else fail NoDeal {}
+// Whether exactly this many different phrases are practiced in one record, and fresh in the next.
+pub spec fn is_count_made_fresh(count: Int, was: Practice, now: Practice) -> Bool {
+  any freed: Set<Spelling> {
+    freed.size == count and every phrase: Spelling {
+      freed.has(phrase) == (was.phrases.has(phrase) and not now.phrases.has(phrase))
+    }
+  }
+}
 
-  // Renaming a step in the record can turn an older phrase into a second copy of a dealt one. That
-  // copy isn't the deal's, so the phrase stays practiced.
-  var copies = Map<Spelling, Int>()
-  for phrase in @phrases { copies.increment(phrase) }
-
-  var freed = Set<Spelling>()
-  for phrase in deal.fresh {
-    edit left = copies.get(phrase) else continue
-    left -= 1
-    if left == 0 { freed.add(phrase) }
+// The phrases that only the deal put in the record. Renaming a step there can turn an older phrase
+// into a second copy of a dealt one. That copy isn't the deal's, so the phrase has to stay.
+fn only_dealt(phrases: [Spelling], dealt: [Spelling]) -> Set<Spelling> {
+  claim every phrase: Spelling {
+    result.has(phrase) == (0 < copies(phrases, phrase) <= copies(dealt, phrase))
   }
 
+  var unmatched = Map<Spelling, Int>()
+  for at, phrase in phrases {
+    invariant every other: Spelling {
+      (unmatched.get(other) else 0) == copies(phrases[..at], other)
+    }
+
+    unmatched.increment(phrase)
+  }
+
+  var found = Set<Spelling>()
+  for at, phrase in dealt {
+    invariant every other: Spelling {
+      (unmatched.get(other) else 0) == copies(phrases, other) - copies(dealt[..at], other)
+    }
+
+    invariant every other: Spelling {
+      found.has(other) == (0 < copies(phrases, other) <= copies(dealt[..at], other))
+    }
+
+    edit left = unmatched.get_or_insert(phrase, 0)
+    left -= 1
+    if left == 0 { found.add(phrase) }
+  }
+
+  found
+}
+
+// Takes back the last deal, and returns how many phrases that made fresh.
+pub fn Practice.take_back(edit self) -> Int {
+  claim fails == (old @last_deal is none)
+  claim @last_deal is none
+  claim every phrase: Spelling { @phrases.has(phrase) == (old self).outlasts_undo(phrase) }
+  claim if succeeds { is_count_made_fresh(result, old self, self) }
+
+  deal = @last_deal.take() else fail NoDeal {}
+  freed = only_dealt(@phrases, deal.fresh)
   @phrases.retain(phrase => not freed.has(phrase))
   put_back(edit @phrases, deal.repeats)
   freed.size
