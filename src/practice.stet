@@ -86,11 +86,6 @@ spec fn copies(phrases: [Spelling], phrase: Spelling) -> Int {
   phrases.count(other => other == phrase)
 }
 
-proof fn copies_kept(phrases: [Spelling], keep: fn(Spelling) -> Bool, phrase: Spelling) {
-  claim copies(phrases.filter(keep), phrase)
-    == if keep(phrase) { copies(phrases, phrase) } else { 0 }
-}
-
 // Whether a phrase would be practiced without her last deal.
 pub spec fn Practice.outlasts_undo(self, phrase: Spelling) -> Bool {
   deal = @last_deal else return @phrases.has(phrase)
@@ -133,17 +128,7 @@ pub fn Practice.record(edit self, danced: [Spelling]) {
 
   // An undo would leave just what she had practiced before.
   claim @last_deal is not none
-  claim every phrase: Spelling { @outlasts_undo(phrase) == (old @phrases).has(phrase) } by {
-    copies_kept(old @phrases, other => not danced.has(other), phrase)
-    copies_kept(danced, other => not (old @phrases).has(other), phrase)
-    count_join(
-      (old @phrases).filter(other => not danced.has(other)),
-      danced,
-      other => other == phrase,
-    )
-    prove @last_deal is some(deal)
-      and deal.fresh == danced.filter(other => not (old @phrases).has(other))
-  }
+  claim every phrase: Spelling { @outlasts_undo(phrase) == (old @phrases).has(phrase) }
 
   again = Set.of(danced)
   repeats = find_repeats(@phrases, again)
@@ -171,9 +156,6 @@ fn Practice.remove(edit self, removed: Spelling) {
   claim if @last_deal is some(deal) { not deal.fresh.has(removed) }
   claim every phrase: Spelling {
     @outlasts_undo(phrase) == ((old self).outlasts_undo(phrase) and phrase != removed)
-  } by {
-    copies_kept(old @phrases, other => other != removed, phrase)
-    if old @last_deal is some(deal) { copies_kept(deal.fresh, other => other != removed, phrase) }
   }
 
   if edit @last_deal is some(deal) {
