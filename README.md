@@ -28,6 +28,7 @@ Build it with `stet build -o tmp/taps`, and put tmp/taps on your PATH. Then, in 
 |-|-|
 | `taps count` | Counts the phrases, and how many are fresh |
 | `taps deal -n 3` | Writes out three fresh phrases with their numbers, and records them as practiced |
+| `taps undo` | Takes back your last deal, whatever its size |
 | `taps list --from 100 -n 10` | Lists phrases by number, a line each |
 | `taps show 42` | Writes out a phrase, without recording it |
 | `taps depends` | Shows which step the most phrases depend on: how many you'd lose without each |
@@ -50,6 +51,18 @@ fraction below 1: `1+3/4` is seven quarters of a beat, and `0+3/4` is three. Oth
 
 A phrase's number depends on your steps, your rules, `--beats`, `--bars` and `--accents`. The record
 keeps the steps' names instead, so a phrase stays practiced when its number changes.
+
+## Taking back a deal
+
+    $ taps undo
+    Took back the last deal. Phrases made fresh: 1,000
+
+It needs no option but `--folder`, and reads neither your steps nor your rules. It goes back one deal
+only, however long ago that was. A phrase that you had practiced before that deal stays practiced, and so
+does one that you've marked since. So to keep part of a hand, `mark` those phrases first.
+
+Until you deal again or take it back, practiced.json lists that hand a second time, under `last_deal`.
+If you rename a step in that file, rename it there too, or `undo` will leave its phrases practiced.
 
 ## Your steps
 
@@ -125,7 +138,13 @@ Proved, of every answer that's worked out, starting from your steps, rules and o
 - `depends` counts exactly the phrases that use each step, puts the most needed first, and picks out
   all that tie for the most.
 - A deal is saved before it's shown. No command saves a record that lacks a phrase it read there,
-  unless you unmarked it, or saves over a record that it couldn't read.
+  unless you unmarked it or took back the deal that put it there. None saves over a record that it
+  couldn't read.
+- An undo leaves practiced just what would be without your last deal, with what you've marked and
+  unmarked since. It's reported only after its one save, and its number is exactly how many different
+  phrases your record lost.
+- `undo` doesn't read your steps or rules. It saves nothing if there's no deal to take back, and leaves
+  none to take back if there was.
 
 The proofs stop there. These are only tested:
 - Reading your steps and options, and handing each command the right options and folder. That includes
@@ -136,8 +155,9 @@ The proofs stop there. These are only tested:
   step when it's read back. It's proved only that your list and your record are read by one rule.
 - Turning answers into text, including the `>` on accents, the percentages, the rows of `list` and
   the words in which a deal says what's left, or points to rules.txt.
-- That `mark` and `unmark` do change the record, the order of repeats and of steps that tie, and how
-  varied the deals are.
+- That `mark` and `unmark` do change the record, the order of repeats (after an undo too) and of steps
+  that tie, and how varied the deals are.
+- That `undo` goes ahead whenever there's a deal to take back, whatever you've run since.
 - That a save survives a kill, a power cut or a failing disk, and that commands take turns with the
   record.
 - That ordinary lengths aren't refused as too finely divided, and that commands finish without
