@@ -130,25 +130,23 @@ Proved, of every answer that's worked out, starting from your steps, rules and o
 - Whether a phrase is practiced doesn't depend on your rules. With `--no-rules`, they aren't read.
 - A step gets the foot that you're standing on only if it's defined that way.
 - `deal` and `show` pair each phrase with its own number. Every number in the count leads to its
-  phrase, and `unmark` forgets no other.
+  phrase, and `unmark` forgets no phrase but the one with that number.
 - A deal has as many phrases as you asked for, or all that there are, and none twice. It has none from
   your record unless no fresh one of the kind you asked for remains.
 - The count of fresh phrases is exact, in `count` and after a deal, for the ending that you asked for.
   A deal has repeats only when that count is 0.
 - `depends` counts exactly the phrases that use each step, puts the most needed first, and picks out
   all that tie for the most.
-- A deal is saved before it's shown. No command saves a record that lacks a phrase it read there,
-  unless you unmarked it or took back the deal that put it there. None saves over a record that it
-  couldn't read.
-- An undo leaves practiced just what would be without your last deal, with what you've marked and
-  unmarked since. It's reported only after its one save, and its number is exactly how many different
-  phrases your record lost.
-- `undo` doesn't read your steps or rules. It saves nothing if there's no deal to take back, and leaves
-  none to take back if there was.
+- A deal is saved before it's shown. A command keeps every phrase that it finds in your record, unless
+  you unmark that phrase or take back its deal. No command saves over a record that it couldn't read.
+- A deal notes in your record which phrases it added. An undo makes fresh just the phrases that are
+  noted there, and clears the note. With no note, it saves nothing.
+- An undo is saved in one go, before it's reported. Its number is exactly how many phrases it made fresh.
 
 The proofs stop there. These are only tested:
-- Reading your steps and options, and handing each command the right options and folder. That includes
-  refusing a time signature, reading a bar such as `1+3/4`, and allowing every length up to the limits.
+- Reading your steps and options, and running the right command with the right options and folder. That
+  includes refusing a time signature, reading a bar such as `1+3/4`, and allowing every length up to the
+  limits.
 - Reading rules.txt: what each line means, which steps it names, and refusing a bad line or a file that
   can't be read.
 - Which spellings are the same name, and that a name which is saved in the record still matches its
@@ -157,9 +155,11 @@ The proofs stop there. These are only tested:
   the words in which a deal says what's left, or points to rules.txt.
 - That `mark` and `unmark` do change the record, the order of repeats (after an undo too) and of steps
   that tie, and how varied the deals are.
-- That `undo` goes ahead whenever there's a deal to take back, whatever you've run since.
-- That a save survives a kill, a power cut or a failing disk, and that commands take turns with the
-  record.
+- That `undo` still takes back your last deal whatever you've run since, and keeps what you've marked and
+  unmarked. Also that it works without reading your steps or rules.
+- That a save survives a kill, a power cut or a failing disk, and that commands on the same folder take
+  turns with the record. Two folders that share a record through a link don't take turns, so running
+  commands on both at once can lose practiced phrases.
 - That ordinary lengths aren't refused as too finely divided, and that commands finish without
   crashing. A few facts that this rests on, such as that the table of counts has every point that can
   be reached, are checked as it runs.
