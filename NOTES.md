@@ -1,8 +1,7 @@
 # Notes
 
 ## Open questions
-- **Should `undo` make a phrase fresh if she has marked it since the deal?** It doesn't, since `mark`
-  says that she did practice it (rule 7). So she can keep part of a hand, and take back the rest.
+None.
 
 ## Rules that must always hold
 1. Every phrase fills my bars exactly, even when triplets mix with halves.
