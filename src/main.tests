@@ -1,7 +1,8 @@
 // These tests run the real main on a simulated machine.
+import file_details
 import server/scenarios {
-  CommandResult, check_all_or_nothing, check_concurrent, read_file, run_command, start_command,
-  write_file,
+  CommandResult, check_all_or_nothing, check_concurrent, main_host, read_file, run_command,
+  start_command, write_file,
 }
 import ./model { Meter, PlainRule, Stress, World, varied_steps }
 import ./samples { mixed_steps }
@@ -1171,5 +1172,18 @@ test "no command but a deal that's made changes which deal is the last" with sce
     }
 
     expect run_command("undo") == took_back("3")
+  })
+}
+
+fn link(at: Path, to: Path) {
+  main_host().run_function(() => file_details.make_symlink(to, at))
+}
+
+test "a deal in a folder takes turns with one whose record is a link to its own" with scenarios {
+  with_tool(() => {
+    for name in ["A", "B"] { write_file("{name}/steps.txt", mixed_steps) }
+    write_file("A/practiced.json", old_record)
+    link("B/practiced.json", to: "../A/practiced.json")
+    check_concurrent("deal --beats 1/2 --folder A", "deal --beats 1/3 --folder B")
   })
 }
