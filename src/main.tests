@@ -4,6 +4,7 @@ import server/scenarios {
   CommandResult, check_all_or_nothing, check_concurrent, main_host, read_file, run_command,
   start_command, write_file,
 }
+import system
 import ./model { Meter, PlainRule, Stress, World, varied_steps }
 import ./samples { mixed_steps }
 
@@ -1175,8 +1176,9 @@ test "no command but a deal that's made changes which deal is the last" with sce
   })
 }
 
-fn link(at: Path, to: Path) {
-  main_host().run_function(() => file_details.make_symlink(to, at))
+fn link(at: Str, to: Str) {
+  main_host()
+    .run_function(() => file_details.make_symlink(system.any_path(to), system.any_path(at)))
 }
 
 test "a deal in a folder takes turns with one whose record is a link to its own" with scenarios {
@@ -1185,5 +1187,32 @@ test "a deal in a folder takes turns with one whose record is a link to its own"
     write_file("A/practiced.json", old_record)
     link("B/practiced.json", to: "../A/practiced.json")
     check_concurrent("deal --beats 1/2 --folder A", "deal --beats 1/3 --folder B")
+  })
+}
+
+// The ways to one record, which is kept in A.
+table Route     | folder: Str | link_at: Str             | link_to: Str {
+  own_folder    | "A"         | ""                       | ""
+  linked_folder | "shortcut"  | "shortcut"               | "A"
+  from_beside   | "B"         | "B/practiced.json"       | "../A/practiced.json"
+  from_above    | "."         | "practiced.json"         | "A/practiced.json"
+  from_below    | "A/below"   | "A/below/practiced.json" | "../practiced.json"
+  by_two_links  | "C"         | "C/practiced.json"       | "../shortcut/below/practiced.json"
+}
+
+test "commands take turns by whatever path they reach the record" with scenarios {
+  (first, second) = (each(Route.all), each(Route.all))
+  (paused, meanwhile) = each(
+    (Writer.deal.arguments, Writer.mark.arguments),
+    (Writer.mark.arguments, "undo"),
+    ("undo", Writer.unmark.arguments),
+    (Writer.unmark.arguments, Writer.deal.arguments),
+  )
+  with_tool(() => {
+    for name in ["A", "A/below", "B", "C"] { write_file("{name}/steps.txt", mixed_steps) }
+    for route in Route.all[1..] { link(route.link_at, route.link_to) }
+    expect run_command("mark 1 --beats 3/2 --folder A").exit_code == 0
+    expect run_command("deal -n 4 --beats 1 --folder A").exit_code == 0
+    check_concurrent("{paused} --folder {first.folder}", "{meanwhile} --folder {second.folder}")
   })
 }
