@@ -20,6 +20,7 @@ None.
 12. Changing my rules never makes a practiced phrase fresh.
 13. An undo is saved whole or not at all, and before it's reported.
 14. The number that an undo prints is exact.
+15. Commands that overlap never lose each other's phrases, by whatever path they reach my record.
 
 ## Other rules
 - Any sound that isn't soft meets an accent if it lands exactly on its count, even in the middle of a
@@ -60,6 +61,8 @@ None.
 - A record that can't be read stops any command that needs it, and is never written over.
 - A steps.txt, a rules.txt or a record that's a link out of its folder is refused, unless both
   its ends are inside the current folder. A rules.txt that's a link to nothing is refused too.
+- Folders that share a record through a link share its last deal too. A hard link shares nothing: it's
+  a copy, which the next save parts from the other.
 - A rules.txt with only blank lines and `#` lines is the same as none.
 - A bad line in rules.txt is refused with the number of the first. It's bad if it has another keyword,
   an empty cell (even after a last `|`), no places or a bad one, a `never` with too few or too many

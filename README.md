@@ -157,9 +157,8 @@ The proofs stop there. These are only tested:
   that tie, and how varied the deals are.
 - That `undo` still takes back your last deal whatever you've run since, and keeps what you've marked and
   unmarked. Also that it works without reading your steps or rules.
-- That a save survives a kill, a power cut or a failing disk, and that commands on the same folder take
-  turns with the record. Two folders that share a record through a link don't take turns, so running
-  commands on both at once can lose practiced phrases.
+- That a save survives a kill, a power cut or a failing disk, and that commands take turns with the
+  record, even from folders that share it through a link.
 - That ordinary lengths aren't refused as too finely divided, and that commands finish without
   crashing. A few facts that this rests on, such as that the table of counts has every point that can
   be reached, are checked as it runs.

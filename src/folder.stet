@@ -7,6 +7,7 @@ import ./rules { Rules }
 import ./steps { Step }
 
 const starter_steps: [u8] = embed "starter_steps.txt"
+const current_folder: Path = "."
 
 pub fn exists(folder: Path) -> Bool { io.exists(folder) }
 
@@ -72,10 +73,22 @@ fn save_practice(folder: Path, practice: Practice) {
   io.save(practice_path(folder), "{json.encode(practice)}\n")
 }
 
+// The folder that really holds the record, which is the same by whatever links it's reached.
+fn record_holder(folder: Path) -> Path {
+  path = practice_path(folder)
+  if io.stat_no_follow(path)?.kind != :link { return folder }
+
+  // The limits only let a link lead to somewhere in her folder or the current one.
+  record = io.real_path(path)
+  top = if io.is_within(path, folder) { folder } else { current_folder }
+  (holder, some(_)) = top.relative_path_of(record).cut_last('/') else return top
+  top.resolve_inside(holder)
+}
+
 // Saves the change whole or not at all, while other runs wait, and returns its result. If the
 // change fails, nothing is saved.
 pub fn change_practice<T, E>(folder: Path, change: fn(edit Practice) -> T fails E) -> T {
-  _lock = io.lock("{folder}/")
+  _lock = io.lock("{record_holder(folder)}/")
   var practice = read_practice(folder)
   outcome = change(edit practice)
   save_practice(folder, practice)

@@ -1202,12 +1202,11 @@ table Route     | folder: Str | link_at: Str             | link_to: Str {
 
 test "commands take turns by whatever path they reach the record" with scenarios {
   (first, second) = (each(Route.all), each(Route.all))
-  (paused, meanwhile) = each(
-    (Writer.deal.arguments, Writer.mark.arguments),
-    (Writer.mark.arguments, "undo"),
-    ("undo", Writer.unmark.arguments),
-    (Writer.unmark.arguments, Writer.deal.arguments),
-  )
+
+  // Each path gets each of the commands, both as the one that's paused and as the other.
+  commands = Writer.all.map(writer => "{writer.arguments}") + ["undo"]
+  turn = Int(first) + Int(second)
+  (paused, meanwhile) = (commands[turn % 4], commands[(turn + 1) % 4])
   with_tool(() => {
     for name in ["A", "A/below", "B", "C"] { write_file("{name}/steps.txt", mixed_steps) }
     for route in Route.all[1..] { link(route.link_at, route.link_to) }
