@@ -1,8 +1,8 @@
 // These tests run the real main on a simulated machine.
 import file_details
 import server/scenarios {
-  CommandResult, check_all_or_nothing, check_concurrent, main_host, read_file, run_command,
-  start_command, write_file,
+  CommandResult, check_all_or_nothing, check_concurrent, main_host, read_file, remove_file,
+  run_command, start_command, write_file,
 }
 import system
 import ./model { Meter, PlainRule, Stress, World, varied_steps }
@@ -1213,5 +1213,20 @@ test "commands take turns by whatever path they reach the record" with scenarios
     expect run_command("mark 1 --beats 3/2 --folder A").exit_code == 0
     expect run_command("deal -n 4 --beats 1 --folder A").exit_code == 0
     check_concurrent("{paused} --folder {first.folder}", "{meanwhile} --folder {second.folder}")
+  })
+}
+
+test "a record that she has moved from under its link isn't started afresh" with scenarios {
+  with_tool(() => {
+    write_file("kept.json", old_record)
+    link("practiced.json", to: "kept.json")
+    expect run_command("deal -n 4 --beats 1").exit_code == 0
+    remove_file("kept.json")
+    for command in ["count", "deal"] {
+      expect run_command("{command} --beats 1")
+        == refused("practiced.json is a link to nothing: \"./practiced.json\"")
+    }
+
+    expect read_file("kept.json") is none
   })
 }
