@@ -49,7 +49,7 @@ fn practice_path(folder: Path) -> Path { "{folder}/practiced.json" }
 // Only a missing file means that nothing is practiced. Saving over a damaged one would erase it.
 pub fn read_practice(folder: Path) -> Practice {
   claim if succeeds {
-    (io.read failed io.Error { reason: :missing, .. }
+    (io.exists(practice_path(folder)) returned false
         and result.phrases.is_empty()
         and result.last_deal is none)
       or any io.read(_, _) returned saved {
