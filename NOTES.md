@@ -21,6 +21,7 @@ None.
 13. An undo is saved whole or not at all, and before it's reported.
 14. The number that an undo prints is exact.
 15. Commands that overlap never lose each other's phrases, by whatever path they reach my record.
+16. A record that's there but can't be read is never taken for an empty one.
 
 ## Other rules
 - Any sound that isn't soft meets an accent if it lands exactly on its count, even in the middle of a
@@ -58,7 +59,8 @@ None.
 - With `--ending`, a deal repeats a phrase even if those of the other ending are fresh. Its line about
   what's left then speaks of phrases "that loop", or "that repeat on the other side".
 - A deal is saved before it's printed, so it stays practiced even if its output is lost.
-- A record that can't be read stops any command that needs it, and is never written over.
+- A record that can't be read, or is a link to nothing, stops any command that needs it, and is never
+  written over. With no practiced.json at all, nothing is practiced.
 - A steps.txt, a rules.txt or a record that's a link out of its folder is refused, unless both
   its ends are inside the current folder. A rules.txt that's a link to nothing is refused too.
 - Folders that share a record through a link share its last deal too. A hard link shares nothing: it's

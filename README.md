@@ -139,6 +139,7 @@ Proved, of every answer that's worked out, starting from your steps, rules and o
   all that tie for the most.
 - A deal is saved before it's shown. A command keeps every phrase that it finds in your record, unless
   you unmark that phrase or take back its deal. No command saves over a record that it couldn't read.
+  Your record is taken for an empty one only if the system says that nothing has its name, not even a link.
 - A deal notes in your record which phrases it added. An undo makes fresh just the phrases that are
   noted there, and clears the note. With no note, it saves nothing.
 - An undo is saved in one go, before it's reported. Its number is exactly how many phrases it made fresh.

@@ -46,7 +46,12 @@ pub fn read_rules(folder: Path, list: [Step]) -> Rules {
 
 fn practice_path(folder: Path) -> Path { "{folder}/practiced.json" }
 
-// Only a missing file means that nothing is practiced. Saving over a damaged one would erase it.
+fn link_to_nothing(path: Path) -> error.Error {
+  error.other("practiced.json is a link to nothing: {path}")
+}
+
+// Nothing is practiced only if nothing has the record's name. Saving over a damaged record would
+// erase it, and a link to nothing may be to one that she has moved.
 pub fn read_practice(folder: Path) -> Practice {
   claim if succeeds {
     (io.exists(practice_path(folder)) returned false
@@ -58,7 +63,8 @@ pub fn read_practice(folder: Path) -> Practice {
   }
 
   path = practice_path(folder)
-  saved = io.read(path) catch io.Error { reason: :missing, .. } { return Practice() }
+  if not io.exists(path) { return Practice() }
+  saved = io.read(path) catch io.Error { reason: :missing, .. } { fail link_to_nothing(path) }
   written = json.decode_saved<Practice>(saved) catch e {
     fail error.other("{path} can't be read: {e}")
   }
@@ -79,7 +85,7 @@ fn record_holder(folder: Path) -> Path {
   if io.stat_no_follow(path)?.kind != :link { return folder }
 
   // The limits only let a link lead to somewhere in her folder or the current one.
-  record = io.real_path(path)
+  record = io.real_path(path) catch io.Error { reason: :missing, .. } { fail link_to_nothing(path) }
   top = if io.is_within(path, folder) { folder } else { current_folder }
   (holder, some(_)) = top.relative_path_of(record).cut_last('/') else return top
   top.resolve_inside(holder)

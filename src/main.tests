@@ -1224,7 +1224,7 @@ test "a record that she has moved from under its link isn't started afresh" with
     remove_file("kept.json")
     for command in ["count", "deal"] {
       expect run_command("{command} --beats 1")
-        == refused("practiced.json is a link to nothing: \"./practiced.json\"")
+        == refused("practiced.json is a link to nothing: ./practiced.json")
     }
 
     expect read_file("kept.json") is none
