@@ -53,3 +53,12 @@ for target in kept.json gone/kept.json steps.txt/kept.json second.json practiced
   [ ! -e kept.json ]
   "$PROGRAM" show 1 --folder broken > /dev/null
 done
+
+# Her folder is on another disk, with a link to it at home. From there, she's told to give its path.
+"$PROGRAM" init --folder usb/tap > /dev/null
+mkdir -p home/Music
+ln -s ../usb/tap home/tap
+(cd home/Music && "$PROGRAM" deal --folder ../tap > /dev/null)
+expect_refusal 'real path' home undo --folder tap
+[ "$(grep -c package.stet err)" -eq 0 ]
+(cd home && "$PROGRAM" undo --folder ../usb/tap > /dev/null)
