@@ -62,3 +62,40 @@ ln -s ../usb/tap home/tap
 expect_refusal 'real path' home undo --folder tap
 [ "$(grep -c package.stet err)" -eq 0 ]
 (cd home && "$PROGRAM" undo --folder ../usb/tap > /dev/null)
+
+# However the path is spelled, and whatever the command, the path that she's given is one that works.
+top=$(pwd -P)
+"$PROGRAM" init --folder usb/tap/waltz > /dev/null
+ln -s "$top/usb/tap" home/absolute
+ln -s ../../usb home/Music/disk
+ln -s Music/disk/tap home/twice
+for folder in tap tap/ ./tap "$top/home/tap" ../home/tap Music/../tap absolute twice \
+    Music/disk/tap tap/waltz/..; do
+  for command in init count deal undo list 'show 1' depends 'mark 1' 'unmark 1'; do
+    expect_refusal 'real path' home $command --folder "$folder"
+    [ "$(sed 's/.*real path: //' err)" = "$top/usb/tap" ]
+  done
+done
+expect_refusal "real path: $top/usb/tap/waltz" home deal --folder tap/waltz
+expect_refusal "real path: $top/usb/tap/new" home init --folder tap/new
+[ "$(ls -A usb/tap | xargs)" = 'practiced.json steps.txt waltz' ]
+[ "$(cat usb/tap/practiced.json)" = '{"phrases":[]}' ]
+
+# She gets that advice even if the way to the link is by another, which the program can't look at.
+ln -s home alias
+expect_refusal 'real path' home count --folder ../alias/tap
+
+# Any other link to a folder works, as does one that comes back into the current folder.
+"$PROGRAM" init --folder home/Music/tap > /dev/null
+ln -s Music/tap home/inside
+ln -s "$top/home/Music/tap" home/absolute_inside
+ln -s ../home/Music/tap home/back
+ln -s home/Music/tap outside
+for folder in inside absolute_inside back tap/../../home/Music/tap ../outside ../alias/inside; do
+  (cd home && "$PROGRAM" deal --folder "$folder" > /dev/null) 2> err
+  [ ! -s err ]
+  "$PROGRAM" undo --folder home/Music/tap > /dev/null
+done
+
+ln -s circle home/circle
+expect_refusal circle home count --folder circle
