@@ -63,8 +63,10 @@ None.
   written over. With no practiced.json at all, nothing is practiced.
 - A steps.txt, a rules.txt or a record that's a link out of its folder is refused, unless both
   its ends are inside the current folder. A rules.txt that's a link to nothing is refused too.
-- Folders that share a record through a link share its last deal too. A hard link shares nothing: it's
-  a copy, which the next save parts from the other.
+- A hard link doesn't share a record. It's a copy, which the next save parts from the other.
+- A link in the current folder that points out of it is refused in `--folder` even if a second link, out
+  there, leads back in. If the way to it is by such a link, or it's a link to a folder that holds it, a
+  line about package.stet comes before the advice to give the real path.
 - A rules.txt with only blank lines and `#` lines is the same as none.
 - A bad line in rules.txt is refused with the number of the first. It's bad if it has another keyword,
   an empty cell (even after a last `|`), no places or a bad one, a `never` with too few or too many

@@ -64,6 +64,19 @@ does one that you've marked since. So to keep part of a hand, `mark` those phras
 Until you deal again or take it back, practiced.json lists that hand a second time, under `last_deal`.
 If you rename a step in that file, rename it there too, or `undo` will leave its phrases practiced.
 
+## Links
+
+taps can't reach any file beyond your folder and the current one. So `--folder` can't go through a link
+in the current folder that points out of it. If ~/tap is a link to another disk, then from ~:
+
+    $ taps count --folder tap
+    taps: a link takes --folder out of the current folder, so give its real path: /media/usb/tap
+
+The same link works from ~/Music, or from inside it. A link to a folder that holds the link is refused too.
+
+Two folders can share a record, if one's practiced.json is a link to the other's. Use the link from a
+folder that holds them both. Their commands take turns, and `undo` takes back the last deal of either.
+
 ## Your steps
 
 steps.txt has a line for each step:
