@@ -1230,3 +1230,50 @@ test "a record that she has moved from under its link isn't started afresh" with
     expect read_file("kept.json") is none
   })
 }
+
+const tip_and_step = "tip | 1 | toe | stay\nstep | 1 | step | shift\n"
+
+test "a phrase that's listed twice goes by its last place, even after an undo" with scenarios {
+  with_tool(() => {
+    write_file("steps.txt", tip_and_step)
+    write_file("practiced.json", `{"phrases":[["tip"],["step"],["Tip"]]}` + "\n")
+    expect run_command("deal -n 2 --beats 1") == printed("""
+      No fresh phrases are left, so here is what you've left alone the longest.
+
+      Phrase 2 leaves the left foot free, so it repeats on the other side.
+      bar  count  foot   step  sounds
+        1  1      right  step  step
+
+      Phrase 1 leaves the right foot free, so it loops.
+      bar  count  foot   step  sounds
+        1  1      right  tip   toe
+      """)
+    expect run_command("undo") == took_back("0")
+    expect dealt_numbers(run_command("deal --beats 1")) == [2]
+  })
+}
+
+test "taking back the deal that listed a phrase again makes it the oldest" with scenarios {
+  with_tool(() => {
+    write_file("steps.txt", tip_and_step)
+    write_file(
+      "practiced.json",
+      `{"phrases":[["tip"],["step"],["tip"]],"last_deal":{"fresh":[["tip"]],"repeats":[]}}` + "\n",
+    )
+    expect run_command("undo") == took_back("0")
+    expect dealt_numbers(run_command("deal --beats 1")) == [1]
+  })
+}
+
+test "undo restores the order from a last deal that lists a repeat twice" with scenarios {
+  repeats = ["tip", "step", "tip"].map(name => `{"phrase":["` + name + `"],"place":0}`).join(",")
+  with_tool(() => {
+    write_file("steps.txt", tip_and_step)
+    write_file(
+      "practiced.json",
+      `{"phrases":[["tip"],["step"]],"last_deal":{"fresh":[],"repeats":[` + repeats + "]}}",
+    )
+    expect run_command("undo") == took_back("0")
+    expect dealt_numbers(run_command("deal -n 2 --beats 1")) == [2, 1]
+  })
+}
