@@ -1,3 +1,4 @@
+import json
 import ./model { Meter, PlainRule, Stress, World, varied_steps }
 import ./samples { catalog_of, grid_of, mixed_steps }
 
@@ -98,4 +99,70 @@ test "a long step is dealt often, though few phrases have it" {
 
   // Half the deals switch, which takes a stamp. A third of the rest begin with one.
   expect 175 < with_stamp < 225
+}
+
+// Each name is a step of one beat, and so a phrase.
+type Name = step | stamp | toe | heel | hop
+type Change = mark(Name) | unmark(Name) | rename(from: Name, to: Name)
+type FewPhrases = Int where 1 <= it <= 3
+data Round { ending: Ending?, wanted: FewPhrases, seed: Int, since: [Change; 4], is_undone: Bool }
+
+const one_beat_steps = """
+  step  | 1 | step  | shift
+  stamp | 1 | stamp | shift
+  toe   | 1 | toe   | stay
+  heel  | 1 | heel  | stay
+  hop   | 1 | hop   | stay
+  """
+
+// A diary lists each time that she practiced, in order.
+fn Change.diary_after(self, diary: [Name]) -> List<Name> {
+  match self {
+    :mark(name) => diary + [name]
+    :unmark(name) => diary.filter(other => other != name)
+    :rename(from, to) => diary.map(name => if name == from { to } else { name })
+  }
+}
+
+fn Change.apply(self, edit practice: Practice) {
+  match self {
+    :mark(name) => practice.mark([name.name])
+    :unmark(name) => _ = practice.forget([name.name])
+    :rename(from, to) => {
+      edited = json.encode(practice).replace("\"{from}\"", "\"{to.name.upper_ascii()}\"")
+      practice = json.decode_saved<Practice>(edited).with_keys()
+    }
+  }
+}
+
+fn oldest_first(diary: [Name]) -> List<Name> {
+  Name.all.filter(name => diary.has(name)).sorted_by(name => {
+    diary.find_last_where(other => other == name) else panic("it's in the diary")
+  })
+}
+
+fn names_of(dealt: [Numbered]) -> List<Name> { dealt.map(one => Name.all[one.phrase[0]]) }
+
+test "repeats come in the order in which she last practiced them" (rounds: [Round; 12]) {
+  catalog = Catalog(grid_of(one_beat_steps, "1"))
+  var practice = Practice(), diary = List<Name>()
+  for round in rounds {
+    hand = deal(catalog, round.ending, edit practice, round.wanted, round.seed)
+    var undealt = copy diary
+    diary += names_of(hand.fresh + hand.repeats)
+    for change in round.since {
+      change.apply(edit practice)
+      diary = change.diary_after(diary)
+      undealt = change.diary_after(undealt)
+    }
+
+    if round.is_undone {
+      expect practice.take_back() == oldest_first(diary).size - oldest_first(undealt).size
+      diary = undealt
+    }
+
+    var rng = random.new(round.seed)
+    expect names_of(choose(catalog, none, practice, Name.all.size, edit rng).repeats)
+      == oldest_first(diary)
+  }
 }

@@ -10,8 +10,8 @@ fn Practice.apply(edit self, change: Change) {
   }
 }
 
-// A record that she has edited may list a phrase twice, and then its first place is what counts.
-fn Practice.order(self) -> List<Spelling> { Set.of(@phrases).keys() }
+// A record that she has edited may list a phrase twice, and then its last place is what counts.
+fn Practice.order(self) -> List<Spelling> { Set.of(@phrases.reversed()).keys().reversed() }
 
 test "an undo leaves the record as if the deal had never been made" (
   earlier: List<Name>,
