@@ -22,6 +22,7 @@ None.
 14. The number that an undo prints is exact.
 15. Commands that overlap never lose each other's phrases, by whatever path they reach my record.
 16. A record that's there but can't be read is never taken for an empty one.
+17. Repeats come in the order in which I last practiced them.
 
 ## Other rules
 - Any sound that isn't soft meets an accent if it lands exactly on its count, even in the middle of a
@@ -42,13 +43,16 @@ None.
   can't share one.
 - A renamed step is a new step, so its phrases are fresh, unless she renames it in the record too. A
   step that's dropped and put back keeps its history, and so does one that's redefined under its name.
+- A phrase that the record lists more than once goes by its last place. If `undo` takes back one of
+  those copies, the phrase stays practiced, and goes by the last of the others.
 - A hand has no largest size. All of it becomes practiced.
 - `undo` leaves the record as if the last deal had never been made, and every `mark` and `unmark` since
   still stands. So the deal's repeats stay practiced, and go back to their old places in the order.
 - `undo` doesn't count a phrase that she had already unmarked. A deal is still the last, and is taken
   back, if that makes 0 phrases fresh.
-- The last deal is kept in practiced.json, by its steps' names. If she edits the file, `undo` brings back
-  nothing that she deleted, and forgets nothing that she added, even a second copy of a dealt phrase.
+- The last deal is kept in practiced.json, by its steps' names, with what she has marked since. If she
+  edits the file, `undo` brings back nothing that she deleted, and forgets nothing that she added, even a
+  second copy of a dealt phrase. But if she typed that copy after the deal's, it's the one whose place goes.
 - A folder that doesn't exist has no deal to take back.
 - When no phrase fits, `deal`, `show`, `mark` and `unmark` mention rules.txt if she has rules, whether or
   not they're the cause, unless she said `--no-rules`.

@@ -61,8 +61,9 @@ It needs no option but `--folder`, and reads neither your steps nor your rules. 
 only, however long ago that was. A phrase that you had practiced before that deal stays practiced, and so
 does one that you've marked since. So to keep part of a hand, `mark` those phrases first.
 
-Until you deal again or take it back, practiced.json lists that hand a second time, under `last_deal`.
-If you rename a step in that file, rename it there too, or `undo` will leave its phrases practiced.
+Until you deal again or take it back, practiced.json lists that hand a second time, under `last_deal`,
+along with what you've marked since. If you rename a step in that file, rename it there too, or `undo`
+will leave its phrases practiced.
 
 ## Links
 

@@ -42,8 +42,8 @@ spec fn has_number(numbers: Set<Nat>, wanted: Int) -> Bool {
   any number in numbers { number.value() == wanted }
 }
 
-// The numbers that her practiced phrases have in this catalog, in the order of the record. One that
-// she practiced to other music counts here if it fits this music too.
+// The numbers that her practiced phrases have in this catalog, with the latest practiced first. One
+// that she practiced to other music counts here if it fits this music too.
 pub fn practiced_numbers(catalog: Catalog, ending: Ending?, practice: Practice) -> Set<Nat> {
   spec grid = catalog.grid
   claim every number in result { is_counted(grid, number.value(), ending) }
@@ -58,11 +58,11 @@ pub fn practiced_numbers(catalog: Catalog, ending: Ending?, practice: Practice) 
   }
 
   var numbers = Set<Nat>()
-  for at, spelling in practice.phrases {
+  for at, spelling in reverse practice.phrases {
     invariant every run: Phrase {
       if has_distinct_keys(grid) and is_wanted(grid, ending, run) {
         has_number(numbers, number_of(grid, run))
-          == any done in 0..at { spells(practice.phrases[done], grid, run) }
+          == any done in at..practice.phrases.size { spells(practice.phrases[done], grid, run) }
       }
     }
 
@@ -192,8 +192,8 @@ fn choose(
     }
   }
 
-  repeats =
-    practiced.keys().first_items(wanted - fresh.size).map(number => counted_phrase(catalog, number))
+  stalest = practiced.keys().last_items(wanted - fresh.size).reversed()
+  repeats = stalest.map(number => counted_phrase(catalog, number))
   prove (fresh + repeats).all_distinct(dealt => dealt.number)
   proof numbers_tell_phrases_apart(grid, fresh + repeats)
   Hand { fresh, repeats, fresh_left: count_left(count, taken) }

@@ -1277,3 +1277,15 @@ test "undo restores the order from a last deal that lists a repeat twice" with s
     expect dealt_numbers(run_command("deal -n 2 --beats 1")) == [2, 1]
   })
 }
+
+test "an undo doesn't move a mark that a rename has turned into a dealt phrase" with scenarios {
+  with_tool(() => {
+    write_file("steps.txt", "{tip_and_step}toe | 1 | toe | stay")
+    expect run_command("mark 2 --beats 1").exit_code == 0
+    expect dealt_numbers(run_command("deal --beats 1 --ending loops")) == [1]
+    for number in [3, 2] { expect run_command("mark {number} --beats 1").exit_code == 0 }
+    edit_record("toe", "Tip")
+    expect run_command("undo") == took_back("0")
+    expect dealt_numbers(run_command("deal -n 3 --beats 1")) == [2, 3, 1]
+  })
+}

@@ -23,11 +23,16 @@ pub fn spell(grid: Grid, phrase: [Int]) -> Spelling {
 // before it in the record.
 pub data Repeat { phrase: Spelling, place: Size }
 
-// What an undo has to take back. A phrase leaves it once she marks or unmarks that phrase.
-pub data LastDeal { fresh: List<Spelling>, repeats: List<Repeat> }
+// What an undo has to take back. A phrase leaves `fresh` and `repeats` once she marks or unmarks
+// it. `marked` is what she has marked since, which a rename could make look like part of the deal.
+pub data LastDeal { fresh: List<Spelling>, repeats: List<Repeat>, marked: List<Spelling> = [] }
+
+pub LastDeal is Json { omits_defaults = true }
 
 pub type Practice {
-  pub readonly phrases: List<Spelling>,  // The one that she has left alone the longest comes first.
+  // The one that she has left alone the longest comes first. Her edits may list a phrase more than
+  // once, and then it goes by its last place.
+  pub readonly phrases: List<Spelling>,
   pub readonly last_deal: LastDeal? = none,
 }
 
@@ -71,6 +76,7 @@ pub fn Practice.with_keys(take self) -> Practice {
   if edit @last_deal is some(deal) {
     for edit names in deal.fresh { to_keys(edit names, edit known) }
     for edit repeat in deal.repeats { to_keys(edit repeat.phrase, edit known) }
+    for edit names in deal.marked { to_keys(edit names, edit known) }
   }
 
   self
@@ -105,16 +111,23 @@ pub proof fn rules_make_nothing_fresh(
   claim practice.includes(a, phrase) == practice.includes(b, phrase)
 }
 
+// Each dealt phrase that's in the record, once, with its last place.
 fn find_repeats(phrases: [Spelling], dealt: Set<Spelling>) -> List<Repeat> {
   claim every phrase: Spelling {
     result.any(repeat => repeat.phrase == phrase) == (phrases.has(phrase) and dealt.has(phrase))
   }
 
-  var repeats = List<Repeat>()
-  for at, phrase in phrases {
-    if dealt.has(phrase) { repeats.push(Repeat { phrase, place: at - repeats.size }) }
+  var repeats = List<Repeat>(), seen = Set<Spelling>()
+  var place = phrases.count(phrase => not dealt.has(phrase))
+  for phrase in reverse phrases {
+    if not dealt.has(phrase) {
+      place -= 1
+    } else if seen.add(phrase) {
+      repeats.push(Repeat { phrase, place })
+    }
   }
 
+  repeats.reverse()
   repeats
 }
 
@@ -160,6 +173,7 @@ fn Practice.remove(edit self, removed: Spelling) {
 
   if edit @last_deal is some(deal) {
     deal.fresh.retain(phrase => phrase != removed)
+    deal.marked.retain(phrase => phrase != removed)
     close_gaps(edit deal.repeats, @phrases, removed)
   }
 
@@ -176,6 +190,7 @@ pub fn Practice.mark(edit self, danced: Spelling) {
 
   @remove(danced)
   @phrases.push(danced)
+  if edit @last_deal is some(deal) { deal.marked.push(danced) }
 }
 
 // Returns whether the phrase was practiced.
@@ -201,21 +216,30 @@ pub NoDeal is Shown {
   fn text(self) -> LogLine { "there's no deal to take back" }
 }
 
+// A position in the record, and then a turn among the phrases that go there.
+type Rank = (Int, Int)
+
 // Moves each repeat back to its place, just ahead of the phrase that has that position now.
-fn put_back(edit phrases: List<Spelling>, repeats: [Repeat]) {
+//
+// A rename can leave several copies of a phrase, and only those that the deal wrote may move. One
+// that it dealt as fresh goes to the front, so that the phrase goes by its older copy's place.
+fn put_back(edit phrases: List<Spelling>, deal: LastDeal) {
   claim every phrase: Spelling { phrases.has(phrase) == (old phrases).has(phrase) }
 
-  var turns = Map<Spelling, Int>()
-  for turn, repeat in reverse repeats { turns[repeat.phrase] = turn }
+  // Where each phrase's last copies go, in the order in which they were written. A marked one
+  // stays.
+  var moves = Map<Spelling, List<Rank?>>()
+  for phrase in deal.fresh { moves.get_or_insert(phrase, []).push((0, -1)) }
+  for turn, repeat in deal.repeats {
+    moves.get_or_insert(repeat.phrase, []).push((repeat.place, turn))
+  }
 
-  var ranked = List<((Int, Int), Spelling)>()
-  for at, phrase in phrases {
-    rank: (Int, Int) = if turns.get(phrase) is some(turn) {
-      (repeats[turn].place, turn)
-    } else {
-      (at, repeats.size)
-    }
+  for phrase in deal.marked { moves.get_or_insert(phrase, []).push(none) }
 
+  var ranked = List<(Rank, Spelling)>()
+  for at, phrase in reverse phrases {
+    var rank: Rank = (at, deal.repeats.size)
+    if edit moves.get(phrase) is some(left) and left.pop() is some(some(moved)) { rank = moved }
     ranked.push((rank, phrase))
   }
 
@@ -273,10 +297,11 @@ pub fn Practice.take_back(edit self) -> Int {
   claim every phrase: Spelling { @phrases.has(phrase) == (old self).outlasts_undo(phrase) }
   claim if succeeds { is_count_made_fresh(result, old self, self) }
 
-  deal = @last_deal.take() else fail NoDeal {}
+  var deal = @last_deal.take() else fail NoDeal {}
   freed = only_dealt(@phrases, deal.fresh)
   @phrases.retain(phrase => not freed.has(phrase))
-  put_back(edit @phrases, deal.repeats)
+  deal.fresh.retain(phrase => not freed.has(phrase))
+  put_back(edit @phrases, deal)
   freed.size
 }
 
