@@ -1289,3 +1289,16 @@ test "an undo doesn't move a mark that a rename has turned into a dealt phrase" 
     expect dealt_numbers(run_command("deal -n 3 --beats 1")) == [2, 3, 1]
   })
 }
+
+test "she isn't told that no phrase fits when one with the other ending does" with scenarios {
+  with_tool(() => {
+    write_file("steps.txt", "step | 1 | step | shift\n")
+    expect run_command("depends --beats 1 --ending loops")
+      == printed("No phrase that loops fits, so none depends on any step.")
+    expect run_command("list --beats 2 --ending switches")
+      == printed("There are no phrases to list that repeat on the other side.")
+    expect run_command("deal --beats 2 --ending switches") == refused(
+      "no phrase that repeats on the other side fits. Try fewer accents, another ending or more steps"
+    )
+  })
+}
