@@ -428,10 +428,10 @@ test "the record follows a plain list as the accents change" (meter: Meter, turn
   })
 }
 
-table Kind | option: Str         | words: Str {
-  either   | ""                  | ""
-  loops    | "--ending loops"    | " that loop"
-  switches | "--ending switches" | " that repeat on the other side"
+table Kind | option: Str         | words: Str                       | words_for_one: Str {
+  either   | ""                  | ""                               | ""
+  loops    | "--ending loops"    | " that loop"                     | " that loops"
+  switches | "--ending switches" | " that repeat on the other side" | " that repeats on the other side"
 }
 
 data Request { kind: Kind, wanted: SmallNumber }
@@ -1300,5 +1300,48 @@ test "she isn't told that no phrase fits when one with the other ending does" wi
     expect run_command("deal --beats 2 --ending switches") == refused(
       "no phrase that repeats on the other side fits. Try fewer accents, another ending or more steps"
     )
+  })
+}
+
+test "a command says that there's no phrase just when there's none of those that it names" (
+  world: World,
+  rule: PlainRule?,
+) with scenarios {
+  if world.steps().is_empty() { return }
+  rules = [rule].filter_map(given => given)
+  loop_count = world.phrases(same_foot: true, rules).size
+  total = numbered_phrases(world, rules).size
+  advice = if rules.is_empty() {
+    " or more steps"
+  } else {
+    ", more steps or fewer rules in rules.txt"
+  }
+
+  with_tool(() => {
+    write_file("rules.txt", world.rule_list(rules))
+    for (kind, count) in [
+      (Kind.either, total),
+      (Kind.loops, loop_count),
+      (Kind.switches, total - loop_count),
+    ] {
+      none_listed = printed("There are no phrases to list{kind.words}.")
+      for (command, if_none) in [
+        ("list", none_listed),
+        ("depends", printed("No phrase{kind.words_for_one} fits, so none depends on any step.")),
+        (
+          "deal",
+          refused("no phrase{kind.words_for_one} fits. Try fewer accents, another ending{advice}"),
+        ),
+      ] {
+        outcome = run_in(world, "{command} {kind.option}")
+        expect if count == 0 {
+          outcome == if_none
+        } else {
+          outcome.exit_code == 0 and outcome != if_none
+        }
+      }
+
+      expect run_in(world, "list --from {total + 1} {kind.option}") == none_listed
+    }
   })
 }
