@@ -62,6 +62,8 @@ None.
   for more phrases than exist, she gets each once.
 - With `--ending`, a deal repeats a phrase even if those of the other ending are fresh. Its line about
   what's left then speaks of phrases "that loop", or "that repeat on the other side".
+- With `--ending`, `deal`, `list` and `depends` name that ending when they have no phrase, even if none
+  of the other ending fits either, or `--from` is past the last.
 - A deal is saved before it's printed, so it stays practiced even if its output is lost.
 - A record that can't be read, or is a link to nothing, stops any command that needs it, and is never
   written over. With no practiced.json at all, nothing is practiced.

@@ -162,13 +162,14 @@ fn deal(home: Path, options: Options, wanted: Positive) -> Text {
 
   catalog = load_catalog(home, options)
   if catalog.count(options.ending).is_zero() {
+    phrase = report.kind_of_phrase(options.ending)
     if catalog.grid.has_rules() {
       fail error.other(
-        "no phrase fits. Try fewer accents, another ending, more steps or fewer rules in rules.txt"
+        "no {phrase} fits. Try fewer accents, another ending, more steps or fewer rules in rules.txt"
       )
     }
 
-    fail error.other("no phrase fits. Try fewer accents, another ending or more steps")
+    fail error.other("no {phrase} fits. Try fewer accents, another ending or more steps")
   }
 
   seed = Random.below(Int.max_value())
@@ -253,7 +254,8 @@ fn run(options: Options) -> Text {
     }
     :depends => {
       catalog = load_catalog(home, options)
-      report.most_needed(dependence.rank(catalog, options.ending), catalog.count(options.ending))
+      ranking = dependence.rank(catalog, options.ending)
+      report.most_needed(ranking, options.ending, catalog.count(options.ending))
     }
     :mark(number) => mark(home, load_catalog(home, options), number.value)
     :unmark(number) => unmark(home, load_catalog(home, options), number.value)

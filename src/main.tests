@@ -96,7 +96,7 @@ test "depends names the most needed step, or those that tie" with scenarios {
       """)
     expect run_command("depends --beats 5/6").stdout.contains("on step and hop (a tie).")
     expect run_command("depends --beats 1 --ending switches")
-      == printed("No phrase fits, so none depends on any step.")
+      == printed("No phrase that repeats on the other side fits, so none depends on any step.")
   })
 }
 
@@ -265,8 +265,9 @@ test "deal gives the last fresh phrase, and only then an old one" with scenarios
            1&     left   step  step
       """)
     expect run_command("deal --beats 1 -n 9").stdout.count("Phrase ") == 4
-    expect run_command("deal --beats 1 --ending switches")
-      == refused("no phrase fits. Try fewer accents, another ending or more steps")
+    expect run_command("deal --beats 1 --ending switches") == refused(
+      "no phrase that repeats on the other side fits. Try fewer accents, another ending or more steps"
+    )
   })
 }
 
@@ -918,11 +919,12 @@ test "a never rule allows 128 beats, and no more" with scenarios {
 }
 
 test "a deal that finds nothing mentions rules.txt just when she has rules" with scenarios {
-  plain = refused("no phrase fits. Try fewer accents, another ending or more steps")
+  no_fit = "no phrase that repeats on the other side fits"
+  plain = refused("{no_fit}. Try fewer accents, another ending or more steps")
   with_tool(() => {
     write_file("practiced.json", old_record)
     write_file("rules.txt", each("starts | 1/7", "starts | 0 | hop", "never | hop | step"))
-    expect is_refused_for_rules(run_command("deal --beats 1 --ending switches"), "no phrase fits")
+    expect is_refused_for_rules(run_command("deal --beats 1 --ending switches"), no_fit)
     expect run_command("deal --beats 1 --ending switches --no-rules") == plain
     write_file("rules.txt", "# none yet\n")
     expect run_command("deal --beats 1 --ending switches") == plain

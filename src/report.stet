@@ -96,10 +96,20 @@ fn percentage(part: Nat, whole: Nat) -> Text {
 expect [0, 1, 3333, 9999, 10_000].map(n => percentage(Nat.from_u64(u64(n)), Nat.from_u64(10_000)))
   == ["0%", "<0.1%", "33.3%", ">99.9%", "100%"]
 
-pub fn most_needed(ranking: [Dependence], total: Nat) -> Text {
+// Stands for "phrase" in a sentence that's only about those that she asked for.
+pub table kind_of_phrase(ending: Ending?) -> Literal {
+  some(:loops)    => "phrase that loops"
+  some(:switches) => "phrase that repeats on the other side"
+  none            => "phrase"
+}
+
+pub fn most_needed(ranking: [Dependence], ending: Ending?, total: Nat) -> Text {
   proved require has_most_needed_first(ranking)
 
-  if total.is_zero() { return "No phrase fits, so none depends on any step.\n" }
+  if total.is_zero() {
+    return "No {kind_of_phrase(ending)} fits, so none depends on any step.\n"
+  }
+
   names = leaders(ranking).map(row => row.step)
   tie = if names.size > 1 { " (a tie)" } else { "" }
   var rows: List<List<Text>> = [["step", "phrases", "share"]]
@@ -111,7 +121,7 @@ pub fn most_needed(ranking: [Dependence], total: Nat) -> Text {
     + unicode.format_table(rows, [:left, :right, :right])
 }
 
-// The words that narrow "fresh phrases" to those that she asked for.
+// The words that narrow "phrases" to those that she asked for.
 table qualifier(ending: Ending?) -> Str {
   some(:loops)    => " that loop"
   some(:switches) => " that repeat on the other side"
@@ -149,7 +159,7 @@ pub fn listing(
   first = catalog.first_number(ending)
   end = first.add(catalog.count(ending))
   var number = if start.compare(first) < 0 { first } else { start }
-  if number.compare(end) >= 0 { return "There are no phrases to list.\n" }
+  if number.compare(end) >= 0 { return "There are no phrases to list{qualifier(ending)}.\n" }
 
   var rows: List<List<Text>> = [["number", "ending", "fresh", "steps"]]
   while rows.size <= limit and number.compare(end) < 0 {
