@@ -238,6 +238,10 @@ fn put_back(edit phrases: List<Spelling>, deal: LastDeal) {
 
   var ranked = List<(Rank, Spelling)>()
   for at, phrase in reverse phrases {
+    invariant every other: Spelling {
+      ranked.any(((_, done)) => done == other) == phrases[at..].has(other)
+    }
+
     var rank: Rank = (at, deal.repeats.size)
     if edit moves.get(phrase) is some(left) and left.pop() is some(some(moved)) { rank = moved }
     ranked.push((rank, phrase))
