@@ -278,7 +278,6 @@ pub fn Catalog.phrase(self, number: Nat) -> Phrase? {
       == lowest_number(@grid, ending) + block_start(@grid, phrase, ending) + earlier.value()
 
     index = @next_move(point, rest, edit earlier)
-    proof one_more_move(@grid, phrase, index, ending)
     phrase.push(index)
     point = point.after(@grid, index)
     rest = rest.after(@grid.moves[index])

@@ -72,7 +72,6 @@ proof fn earlier_completions_come_first(grid: Grid, position: Int, opening: [Int
   if position > 0 {
     index = position - 1
     earlier_completions_come_first(grid, index, opening, ending)
-    one_more_move(grid, opening, index, ending)
 
     // The phrases that go on with this move fill the block that comes next.
     if grid.allows(grid.moves[index], grid.ticks_in(opening)) {
@@ -132,7 +131,6 @@ proof fn earlier_completions_without(
   if position > 0 {
     index = position - 1
     earlier_completions_without(grid, without, dropped, index, opening, ending)
-    one_more_move(grid, opening, index, ending)
 
     // The phrases that go on with the dropped move all use it. Any other move is in both grids.
     completions_without(grid, without, dropped, opening + [index], ending)
