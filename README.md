@@ -153,7 +153,8 @@ Proved, of every answer that's worked out, starting from your steps, rules and o
   all that tie for the most.
 - A deal is saved before it's shown. A command keeps every phrase that it finds in your record, unless
   you unmark that phrase or take back its deal. No command saves over a record that it couldn't read.
-  Your record is taken for an empty one only if the system says that nothing has its name, not even a link.
+  A command that needs your record goes on without it only if the system says that there's no
+  practiced.json, not even a link.
 - A deal notes in your record which phrases it added. An undo makes fresh just the phrases that are
   noted there, and clears the note. With no note, it saves nothing.
 - An undo is saved in one go, before it's reported. Its number is exactly how many phrases it made fresh.
@@ -167,7 +168,9 @@ The proofs stop there. These are only tested:
 - Which spellings are the same name, and that a name which is saved in the record still matches its
   step when it's read back. It's proved only that your list and your record are read by one rule.
 - Turning answers into text, including the `>` on accents, the percentages, the rows of `list` and
-  the words in which a deal says what's left, or points to rules.txt.
+  the words in which a deal says what's left, or points to rules.txt, and in which a command says that
+  no phrase fits.
+- Which links are followed, and the real path that you're given for a `--folder` that's refused.
 - That `mark` and `unmark` do change the record, the order of repeats (after an undo too) and of steps
   that tie, and how varied the deals are.
 - That `undo` still takes back your last deal whatever you've run since, and keeps what you've marked and
