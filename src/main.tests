@@ -18,6 +18,28 @@ fn refused(message: Str) -> CommandResult {
   CommandResult { exit_code: 1, stderr: "taps: {message}\n" }
 }
 
+const old_record = `{"phrases":[["dropped"]]}`
+
+// Runs a command that has to be refused with all these words, and must change no file. It first
+// gives her `old_record`, so that there's a record to harm.
+fn expect_refusal(command: Str, exit_code: Int, words: [Str]) {
+  write_file("practiced.json", old_record)
+  files_before = all_files()
+  outcome = run_command(command)
+  expect outcome.exit_code == exit_code and outcome.stdout == ""
+  for wanted in words { expect outcome.stderr.contains(wanted) }
+  expect all_files() == files_before
+}
+
+fn all_files() -> Map<Text, List<u8>> { main_host().edit_disk((edit disk) => copy disk.files) }
+
+// The commands that read her steps and rules.
+const counting_commands: List<Text> = [
+  "count", "deal", "list", "show 1", "depends", "mark 1", "unmark 1",
+]
+
+const every_command: List<Text> = counting_commands + ["init --folder new", "undo"]
+
 test "count gives the phrases with each ending" with scenarios {
   with_tool(() => {
     expect run_command("count --beats 3/2") == printed("""
@@ -618,48 +640,31 @@ test "a bar can be a whole number plus a fraction" with scenarios {
   })
 }
 
-const old_record = `{"phrases":[["dropped"]]}`
-
-// Whether the command line was refused with these words, and nothing else was done.
-fn is_turned_away(outcome: CommandResult, words: Str) -> Bool {
-  outcome.exit_code == 2
-    and outcome.stdout == ""
-    and outcome.stderr.contains(words)
-    and read_file("practiced.json") == old_record
-    and read_file("new/steps.txt") is none
-}
-
 test "a bar is as long as she wrote it, or it's refused" with scenarios {
   whole: Int? = each(none, 0, 2)
   bottom = each(1, 2, 3, 4, 5, 6, 8, 12, 16, 32)
   with_tool(() => {
     write_file("steps.txt", "tick | 1/{bottom} | tick | stay")
     for top in 0..=17 {
-      write_file("practiced.json", old_record)
       fraction = "{top}/{bottom}"
       written = if whole is some(beats) { "{beats}+{fraction}" } else { fraction }
-      outcome = run_command("deal --beats {written}")
+      command = "deal --beats {written}"
       ticks = (whole else 0) * bottom + top
       if written == "2/2" or [4, 8, 16].any(note => written == "{top}/{note}") {
-        expect is_turned_away(outcome, "time signature")
+        expect_refusal(command, exit_code: 2, words: ["time signature"])
       } else if ticks == 0 or (whole is not none and top >= bottom) {
-        expect is_turned_away(outcome, "--beats must be")
+        expect_refusal(command, exit_code: 2, words: ["--beats must be"])
       } else {
-        expect outcome.stdout.lines().count(row => row.ends_with(" tick")) == ticks
+        expect run_command(command).stdout.lines().count(row => row.ends_with(" tick")) == ticks
       }
     }
   })
 }
 
-const every_command: List<Text> = [
-  "init --folder new", "count", "deal", "list", "show 1", "depends", "mark 1", "unmark 1",
-]
-
 test "every command refuses a time signature" with scenarios {
   with_tool(() => {
-    write_file("practiced.json", old_record)
     for command in every_command {
-      expect is_turned_away(run_command("{command} --beats 6/8"), "time signature")
+      expect_refusal("{command} --beats 6/8", exit_code: 2, words: ["time signature"])
     }
   })
 }
@@ -667,9 +672,8 @@ test "every command refuses a time signature" with scenarios {
 test "a phrase has at most 1,000 bars, and at most 4,000 beats" with scenarios {
   with_tool(() => {
     write_file("steps.txt", "step | 1 | step | shift\n")
-    write_file("practiced.json", old_record)
-    expect is_turned_away(run_command("count --beats 1 --bars 1001"), "1,000")
-    expect is_turned_away(run_command("count --beats 5 --bars 801"), "4,000")
+    expect_refusal("count --beats 1 --bars 1001", exit_code: 2, words: ["1,000"])
+    expect_refusal("count --beats 5 --bars 801", exit_code: 2, words: ["4,000"])
     expect run_command("count --bars 1000") == printed("""
                                 phrases  fresh
       loop                            1      1
@@ -683,18 +687,17 @@ test "the longest phrase is counted, however it's split into bars" with scenario
   bars = each(1, 2, 3, 7, 801, 999, 1000)
   with_tool(() => {
     write_file("steps.txt", "hold | 4000 | - | stay")
-    write_file("practiced.json", old_record)
 
     // The phrase has exactly 4,000 beats, and then a 99th of a beat more.
     bottom = bars * 99
     for extra in 0..=1 {
       top = 4000 * 99 + extra
       for beats in ["{top}/{bottom}", "{top / bottom}+{top % bottom}/{bottom}"] {
-        outcome = run_command("count --bars {bars} --beats {beats}")
+        command = "count --bars {bars} --beats {beats}"
         if extra == 0 {
-          expect unpadded_lines(outcome).last() == "in all 1 1"
+          expect unpadded_lines(run_command(command)).last() == "in all 1 1"
         } else {
-          expect is_turned_away(outcome, "4,000")
+          expect_refusal(command, exit_code: 2, words: ["4,000"])
         }
       }
     }
@@ -716,9 +719,8 @@ table Runaway      | options: Str                                  | limit: Str 
 test "every command refuses a phrase that's too long, and names the limit" with scenarios {
   runaway = each(Runaway.all)
   with_tool(() => {
-    write_file("practiced.json", old_record)
     for command in every_command {
-      expect is_turned_away(run_command("{command} {runaway.options}"), runaway.limit)
+      expect_refusal("{command} {runaway.options}", exit_code: 2, words: [runaway.limit])
     }
   })
 }
@@ -860,15 +862,6 @@ test "a practiced phrase that's shut out isn't dealt, and stays practiced" with 
   })
 }
 
-// Whether the command was refused for her rules with these words, and nothing else was done.
-fn is_refused_for_rules(outcome: CommandResult, words: Str) -> Bool {
-  outcome.exit_code == 1
-    and outcome.stdout == ""
-    and outcome.stderr.contains("rules.txt")
-    and outcome.stderr.contains(words)
-    and read_file("practiced.json") == old_record
-}
-
 test "a bad rule stops every command that counts, unless she says --no-rules" with scenarios {
   rules = "starts | 0\n\nnever | toe | stpe\n"
   with_tool(() => {
@@ -876,10 +869,9 @@ test "a bad rule stops every command that counts, unless she says --no-rules" wi
     write_file("rules.txt", rules)
     write_file("new/rules.txt", rules)
     expect run_command("init --folder new").exit_code == 0
-    for command in every_command[1..] {
-      write_file("practiced.json", old_record)
-      expect is_refused_for_rules(run_command("{command} --beats 1"), "line 3")
-      expect is_refused_for_rules(run_command("{command} --folder new"), "line 3")
+    for command in counting_commands {
+      expect_refusal("{command} --beats 1", exit_code: 1, words: ["rules.txt", "line 3"])
+      expect_refusal("{command} --folder new", exit_code: 1, words: ["rules.txt", "line 3"])
       expect run_command("{command} --beats 1 --no-rules").exit_code == 0
     }
 
@@ -891,8 +883,7 @@ test "rules that can't be read aren't taken for none" with scenarios {
   (path, words) = each(("rules.txt", "UTF-8"), ("rules.txt/stray", "it's a folder"))
   with_tool(() => {
     write_file(path, [u8(0xff)])
-    write_file("practiced.json", old_record)
-    expect is_refused_for_rules(run_command("deal"), words)
+    expect_refusal("deal", exit_code: 1, words: ["rules.txt", words])
     expect run_command("deal --no-rules").exit_code == 0
   })
 }
@@ -900,15 +891,14 @@ test "rules that can't be read aren't taken for none" with scenarios {
 test "a never rule allows 128 beats, and no more" with scenarios {
   with_tool(() => {
     write_file("steps.txt", toe_and_step)
-    write_file("practiced.json", old_record)
     write_file("rules.txt", "never | toe | toe")
     for music in ["--bars 32", "--beats 128", "--beats 128/3 --bars 3"] {
       expect run_command("show 1 {music}").exit_code == 0
     }
 
     for music in ["--bars 33", "--beats 129", "--beats 42+67/100 --bars 3"] {
-      for command in every_command[1..] {
-        expect is_refused_for_rules(run_command("{command} {music}"), "128")
+      for command in counting_commands {
+        expect_refusal("{command} {music}", exit_code: 1, words: ["rules.txt", "128"])
       }
     }
 
@@ -922,9 +912,8 @@ test "a deal that finds nothing mentions rules.txt just when she has rules" with
   no_fit = "no phrase that repeats on the other side fits"
   plain = refused("{no_fit}. Try fewer accents, another ending or more steps")
   with_tool(() => {
-    write_file("practiced.json", old_record)
     write_file("rules.txt", each("starts | 1/7", "starts | 0 | hop", "never | hop | step"))
-    expect is_refused_for_rules(run_command("deal --beats 1 --ending switches"), no_fit)
+    expect_refusal("deal --beats 1 --ending switches", exit_code: 1, words: ["rules.txt", no_fit])
     expect run_command("deal --beats 1 --ending switches --no-rules") == plain
     write_file("rules.txt", "# none yet\n")
     expect run_command("deal --beats 1 --ending switches") == plain
@@ -936,10 +925,9 @@ test "show, mark and unmark mention rules.txt if she has rules and nothing fits"
   plain = refused("no phrase fits these bars and accents")
   with_tool(() => {
     write_file("steps.txt", step_and_stamp)
-    write_file("practiced.json", old_record)
     write_file("rules.txt", each("starts | &\n", "never | step | step\nnever | stamp | stamp"))
-    expect is_refused_for_rules(run_command("{command} --beats 2"), "no phrase fits")
-    expect is_refused_for_rules(run_command("{command} --beats 1/3"), "no phrase fits")
+    expect_refusal("{command} --beats 2", exit_code: 1, words: ["rules.txt", "no phrase fits"])
+    expect_refusal("{command} --beats 1/3", exit_code: 1, words: ["rules.txt", "no phrase fits"])
     expect run_command("{command} --beats 1/3 --no-rules") == plain
     write_file("rules.txt", "# none yet\n")
     expect run_command("{command} --beats 1/3") == plain
@@ -952,8 +940,7 @@ test "a refusal names rules.txt, however long its path is" with scenarios {
   with_tool(() => {
     write_file("{deep}steps.txt", toe_and_step)
     write_file("{deep}rules.txt", rules)
-    write_file("practiced.json", old_record)
-    expect is_refused_for_rules(run_command("count --folder {deep}"), words)
+    expect_refusal("count --folder {deep}", exit_code: 1, words: ["rules.txt", words])
   })
 }
 
