@@ -407,6 +407,19 @@ fn dealt_numbers(outcome: CommandResult) -> List<Int> {
   outcome.stdout.lines().filter_map(line => (try line.strip_prefix("Phrase ")).cut(' ').0.to_int())
 }
 
+// Deals from the model's `phrases`, and checks that the fresh ones come first, and then those that
+// she has left alone the longest. `danced` is what she has practiced, oldest first, and gains the
+// hand.
+fn deal_and_check(world: World, phrases: [List<Int>], wanted: Int, edit danced: List<List<Int>>) {
+  stale = danced.filter(phrase => phrases.has(phrase))
+  fresh_size = min(wanted, phrases.size - stale.size)
+  hand = dealt_numbers(run_in(world, "deal -n {wanted}")).map(number => phrases[number - 1])
+  expect Set.of(hand).size == hand.size
+  expect not hand[..fresh_size].any(phrase => danced.has(phrase))
+  expect hand[fresh_size..] == stale.first_items(wanted - fresh_size)
+  danced = danced.filter(phrase => not hand.has(phrase)) + hand
+}
+
 test "the record follows a plain list as the accents change" (meter: Meter, turns: [Turn; 8])
     with scenarios {
   with_tool(() => {
@@ -417,13 +430,8 @@ test "the record follows a plain list as the accents change" (meter: Meter, turn
       phrases = numbered_phrases(world)
       match turn.action {
         :deal(wanted) => {
-          stale = danced.filter(phrase => phrases.has(phrase))
-          fresh_size = min(wanted, phrases.size - stale.size)
-          hand = dealt_numbers(run_in(world, "deal -n {wanted}")).map(number => phrases[number - 1])
-          expect not hand[..fresh_size].any(phrase => danced.has(phrase))
-          expect hand[fresh_size..] == stale.first_items(wanted - fresh_size)
           undealt = danced
-          danced = danced.filter(phrase => not hand.has(phrase)) + hand
+          deal_and_check(world, phrases, wanted, edit danced)
         }
         :mark(number) | :unmark(number) => {
           command = if turn.action is :mark(_) { "mark" } else { "unmark" }
@@ -955,16 +963,10 @@ test "no change of rules makes a practiced phrase fresh" (meter: Meter, turns: [
       rules = turn.rules.filter_map(rule => rule)
       write_file("rules.txt", world.rule_list(rules))
       phrases = numbered_phrases(world, rules)
-      stale = danced.filter(phrase => phrases.has(phrase))
-      fresh_size = min(turn.wanted, phrases.size - stale.size)
-      hand =
-        dealt_numbers(run_in(world, "deal -n {turn.wanted}")).map(number => phrases[number - 1])
-      expect not hand[..fresh_size].any(phrase => danced.has(phrase))
-      expect hand[fresh_size..] == stale.first_items(turn.wanted - fresh_size)
-      danced = danced.filter(phrase => not hand.has(phrase)) + hand
+      deal_and_check(world, phrases, turn.wanted, edit danced)
 
       expect unpadded_lines(run_in(world, "count")).last()
-        == "in all {phrases.size} {phrases.size - stale.size - fresh_size}"
+        == "in all {phrases.size} {phrases.count(phrase => not danced.has(phrase))}"
       rows = unpadded_lines(run_in(world, "list -n 999 --no-rules"))
       expect rows[1..].map(row => row.contains(" no "))
         == numbered_phrases(world).map(phrase => danced.has(phrase))
