@@ -6,7 +6,10 @@ import server/scenarios {
 }
 import system
 import ./model { Meter, PlainRule, Stress, World, varied_steps }
-import ./samples { mixed_steps }
+import ./samples {
+  mixed_steps, only_step, step_and_stamp, tip_and_step, toe_and_step, with_capital_stamp,
+  with_stamp,
+}
 
 fn with_tool(scene: fn()) {
   scenarios.run(main, autostart: false, files: [("steps.txt", mixed_steps)], scene)
@@ -78,7 +81,7 @@ test "show writes out the counts, the feet and the accents" with scenarios {
 
 test "list goes through the numbers a page at a time" with scenarios {
   with_tool(() => {
-    write_file("steps.txt", "{mixed_steps}\nStamp | 1 | stamp | shift")
+    write_file("steps.txt", with_capital_stamp)
     expect run_command("mark 2 --beats 1").exit_code == 0
     expect run_command("list --beats 1 -n 2") == printed("""
       number  ending  fresh  steps
@@ -297,7 +300,7 @@ test "the number of a dealt phrase shows it, and takes it back" with scenarios {
   music = "--beats 1 --bars 2 --accents 2:1 --lead left"
   ending = each("", "--ending loops", "--ending switches")
   with_tool(() => {
-    write_file("steps.txt", "{mixed_steps}\nStamp | 1 | stamp | shift")
+    write_file("steps.txt", with_capital_stamp)
     charts = run_command("deal -n 3 {music} {ending}").stdout.split_text("\n\n")
     expect charts.size == 4
     for chart in charts[..3] {
@@ -346,9 +349,6 @@ test "each chart has the model's counts, feet and accents" with scenarios {
   })
 }
 
-// With `--beats 3/2`, 11 of its phrases switch, and just these loop: step stamp, and stamp step.
-const with_stamp = "{mixed_steps}\nstamp | 1 | stamp | shift"
-
 test "a deal keeps to the ending and the lead, whether it's fresh or not" with scenarios {
   with_tool(() => {
     write_file("steps.txt", with_stamp)
@@ -366,7 +366,7 @@ test "a deal keeps to the ending and the lead, whether it's fresh or not" with s
 
 test "a deal of loops doesn't say that a fresh switch is gone" with scenarios {
   with_tool(() => {
-    write_file("steps.txt", "step | 1 | step | shift\ntoe | 1 | toe | stay\n")
+    write_file("steps.txt", toe_and_step)
     write_file("practiced.json", `{"phrases":[["toe"]]}` + "\n")
     expect run_command("deal --beats 1 --ending loops") == printed("""
       No fresh phrases that loop are left, so here is what you've left alone the longest.
@@ -628,7 +628,7 @@ test "a wrong option ends with 2" with scenarios {
 
 test "a time signature isn't taken for a fraction" with scenarios {
   with_tool(() => {
-    write_file("steps.txt", "step | 1 | step | shift\ntoe | 1 | toe | stay\n")
+    write_file("steps.txt", toe_and_step)
     outcome = run_command(each("deal --beats 4/4", "count --beats 3/4"))
     expect outcome.exit_code == 2 and outcome.stdout == ""
     expect outcome.stderr.contains("time signature") and outcome.stderr.contains("3 for a waltz")
@@ -679,7 +679,7 @@ test "every command refuses a time signature" with scenarios {
 
 test "a phrase has at most 1,000 bars, and at most 4,000 beats" with scenarios {
   with_tool(() => {
-    write_file("steps.txt", "step | 1 | step | shift\n")
+    write_file("steps.txt", only_step)
     expect_refusal("count --beats 1 --bars 1001", exit_code: 2, words: ["1,000"])
     expect_refusal("count --beats 5 --bars 801", exit_code: 2, words: ["4,000"])
     expect run_command("count --bars 1000") == printed("""
@@ -848,8 +848,6 @@ test "depends speaks only of the phrases that keep her rules" with scenarios {
   })
 }
 
-const toe_and_step = "toe | 1 | toe | stay\nstep | 1 | step | shift\n"
-
 test "a practiced phrase that's shut out isn't dealt, and stays practiced" with scenarios {
   with_tool(() => {
     write_file("steps.txt", toe_and_step)
@@ -1003,8 +1001,6 @@ fn took_back(made_fresh: Str) -> CommandResult {
 }
 
 fn no_deal() -> CommandResult { refused("there's no deal to take back") }
-
-const step_and_stamp = "step | 1 | step | shift\nstamp | 2 | stamp | shift\n"
 
 test "undo takes back the last deal that wasn't refused, and only once" with scenarios {
   record = `{"phrases":[["step","step"]]}` + "\n"
@@ -1222,8 +1218,6 @@ test "a record that she has moved from under its link isn't started afresh" with
   })
 }
 
-const tip_and_step = "tip | 1 | toe | stay\nstep | 1 | step | shift\n"
-
 test "a phrase that's listed twice goes by its last place, even after an undo" with scenarios {
   with_tool(() => {
     write_file("steps.txt", tip_and_step)
@@ -1283,7 +1277,7 @@ test "an undo doesn't move a mark that a rename has turned into a dealt phrase" 
 
 test "she isn't told that no phrase fits when one with the other ending does" with scenarios {
   with_tool(() => {
-    write_file("steps.txt", "step | 1 | step | shift\n")
+    write_file("steps.txt", only_step)
     expect run_command("depends --beats 1 --ending loops")
       == printed("No phrase that loops fits, so none depends on any step.")
     expect run_command("list --beats 2 --ending switches")

@@ -12,6 +12,21 @@ pub const mixed_steps = """
   hop     | 1/3 | hop           | stay  | standing
   """
 
+// With `--beats 3/2`, 11 of its phrases switch, and just these loop: step stamp, and stamp step.
+pub const with_stamp = "{mixed_steps}\nstamp | 1 | stamp | shift"
+
+// The same, with a name that isn't spelled as it's kept in the record.
+pub const with_capital_stamp = "{mixed_steps}\nStamp | 1 | stamp | shift"
+
+// With `--beats 1`, each step of one beat is a phrase. Toe or tip loops, so it's number 1, and step
+// switches. Tip is toe under a new name.
+pub const only_step = "step | 1 | step | shift\n"
+pub const toe_and_step = "toe | 1 | toe | stay\n{only_step}"
+pub const tip_and_step = "tip | 1 | toe | stay\n{only_step}"
+
+// With `--beats 2`, the phrases are step step, which loops, and stamp, which switches.
+pub const step_and_stamp = "{only_step}stamp | 2 | stamp | shift\n"
+
 pub fn grid_of(
   step_list: Str,
   beats: Str,
