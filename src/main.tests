@@ -1,47 +1,24 @@
 // These tests run the real main on a simulated machine.
 import file_details
-import server/scenarios {
-  CommandResult, check_all_or_nothing, check_concurrent, main_host, read_file, remove_file,
-  run_command, start_command, write_file,
-}
 import system
+import server/scenarios {
+  check_all_or_nothing, check_concurrent, main_host, read_file, remove_file, run_command,
+  start_command, write_file,
+}
 import ./model { Meter, PlainRule, Stress, World, varied_steps }
 import ./samples {
   mixed_steps, only_step, step_and_stamp, tip_and_step, toe_and_step, with_capital_stamp,
   with_stamp,
 }
+import ./commands/helpers {
+  Kind, SmallNumber, Writer, counting_commands, deal_and_check, dealt_numbers, every_command,
+  expect_refusal, no_deal, numbered_phrases, old_record, printed, refused, run_in, took_back,
+  unpadded_lines,
+}
 
-fn with_tool(scene: fn()) {
+pub fn with_tool(scene: fn()) {
   scenarios.run(main, autostart: false, files: [("steps.txt", mixed_steps)], scene)
 }
-
-fn printed(lines: Str) -> CommandResult { CommandResult { stdout: "{lines}\n" } }
-
-fn refused(message: Str) -> CommandResult {
-  CommandResult { exit_code: 1, stderr: "taps: {message}\n" }
-}
-
-const old_record = `{"phrases":[["dropped"]]}`
-
-// Runs a command that has to be refused with all these words, and must change no file. It first
-// gives her `old_record`, so that there's a record to harm.
-fn expect_refusal(command: Str, exit_code: Int, words: [Str]) {
-  write_file("practiced.json", old_record)
-  files_before = all_files()
-  outcome = run_command(command)
-  expect outcome.exit_code == exit_code and outcome.stdout == ""
-  for wanted in words { expect outcome.stderr.contains(wanted) }
-  expect all_files() == files_before
-}
-
-fn all_files() -> Map<Text, List<u8>> { main_host().edit_disk((edit disk) => copy disk.files) }
-
-// The commands that read her steps and rules.
-const counting_commands: List<Text> = [
-  "count", "deal", "list", "show 1", "depends", "mark 1", "unmark 1",
-]
-
-const every_command: List<Text> = counting_commands + ["init --folder new", "undo"]
 
 test "count gives the phrases with each ending" with scenarios {
   with_tool(() => {
@@ -314,20 +291,6 @@ test "the number of a dealt phrase shows it, and takes it back" with scenarios {
   })
 }
 
-fn run_in(world: World, command: Str) -> CommandResult {
-  write_file("steps.txt", world.step_list())
-  accents = if world.stress is :free { "" } else { "--accents {world.stress.text}" }
-  run_command("{command} --beats {world.meter.beats} --bars {world.meter.bars} {accents}")
-}
-
-fn unpadded_lines(outcome: CommandResult) -> List<Text> {
-  outcome.stdout.lines().map(line => line.words().list().join(" "))
-}
-
-fn numbered_phrases(world: World, rules: [PlainRule] = []) -> List<List<Int>> {
-  world.phrases(same_foot: true, rules) + world.phrases(same_foot: false, rules)
-}
-
 test "each chart has the model's counts, feet and accents" with scenarios {
   world = World { choices: varied_steps, meter: each(Meter.all), stress: each(Stress.all) }
   loop_count = world.phrases(same_foot: true).size
@@ -399,26 +362,8 @@ test "depends counts only the phrases with the ending" with scenarios {
   })
 }
 
-type SmallNumber = Int where 1 <= it <= 6
 type Action = deal(SmallNumber) | mark(SmallNumber) | unmark(SmallNumber) | undo
 data Turn { stress: Stress, action: Action }
-
-fn dealt_numbers(outcome: CommandResult) -> List<Int> {
-  outcome.stdout.lines().filter_map(line => (try line.strip_prefix("Phrase ")).cut(' ').0.to_int())
-}
-
-// Deals from the model's `phrases`, and checks that the fresh ones come first, and then those that
-// she has left alone the longest. `danced` is what she has practiced, oldest first, and gains the
-// hand.
-fn deal_and_check(world: World, phrases: [List<Int>], wanted: Int, edit danced: List<List<Int>>) {
-  stale = danced.filter(phrase => phrases.has(phrase))
-  fresh_size = min(wanted, phrases.size - stale.size)
-  hand = dealt_numbers(run_in(world, "deal -n {wanted}")).map(number => phrases[number - 1])
-  expect Set.of(hand).size == hand.size
-  expect not hand[..fresh_size].any(phrase => danced.has(phrase))
-  expect hand[fresh_size..] == stale.first_items(wanted - fresh_size)
-  danced = danced.filter(phrase => not hand.has(phrase)) + hand
-}
 
 test "the record follows a plain list as the accents change" (meter: Meter, turns: [Turn; 8])
     with scenarios {
@@ -457,12 +402,6 @@ test "the record follows a plain list as the accents change" (meter: Meter, turn
         == "in all {phrases.size} {is_fresh.count(fresh => fresh)}"
     }
   })
-}
-
-table Kind | option: Str         | words: Str                       | words_for_one: Str {
-  either   | ""                  | ""                               | ""
-  loops    | "--ending loops"    | " that loop"                     | " that loops"
-  switches | "--ending switches" | " that repeat on the other side" | " that repeats on the other side"
 }
 
 data Request { kind: Kind, wanted: SmallNumber }
@@ -504,13 +443,6 @@ test "show, mark and unmark take any number, whatever the ending" with scenarios
     narrowed = run_command("{command} --ending switches")
     expect narrowed.exit_code == 0 and narrowed == run_command(command)
   })
-}
-
-// Only one phrase fills half a beat, so what's dealt doesn't depend on chance.
-table Writer | arguments: Str {
-  deal       | "deal --beats 1/2"
-  mark       | "mark 2 --beats 1"
-  unmark     | "unmark 1 --beats 3/2"
 }
 
 const readers: List<Text> = ["count --beats 1/2", "count --beats 1", "count --beats 3/2"]
@@ -995,12 +927,6 @@ test "show, mark and unmark go by the numbers under her rules" with scenarios {
     expect read_file("practiced.json") == `{"phrases":[["toe"]]}` + "\n"
   })
 }
-
-fn took_back(made_fresh: Str) -> CommandResult {
-  printed("Took back the last deal. Phrases made fresh: {made_fresh}")
-}
-
-fn no_deal() -> CommandResult { refused("there's no deal to take back") }
 
 test "undo takes back the last deal that wasn't refused, and only once" with scenarios {
   record = `{"phrases":[["step","step"]]}` + "\n"
