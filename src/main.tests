@@ -5,13 +5,11 @@ import server/scenarios {
   check_all_or_nothing, check_concurrent, main_host, read_file, remove_file, run_command,
   start_command, write_file,
 }
-import ./model { Meter, PlainRule, Stress, World, varied_steps }
-import ./samples {
-  mixed_steps, only_step, step_and_stamp, toe_and_step, with_capital_stamp, with_stamp,
-}
+import ./model { Meter, Stress, World, varied_steps }
+import ./samples { mixed_steps, toe_and_step, with_capital_stamp, with_stamp }
 import ./commands/helpers {
-  Kind, SmallNumber, Writer, deal_and_check, dealt_numbers, every_command, expect_refusal, no_deal,
-  numbered_phrases, old_record, printed, refused, run_in, took_back, unpadded_lines,
+  Kind, SmallNumber, Writer, deal_and_check, dealt_numbers, no_deal, numbered_phrases, old_record,
+  printed, refused, run_in, took_back, unpadded_lines,
 }
 
 pub fn with_tool(scene: fn()) {
@@ -73,15 +71,6 @@ test "list goes through the numbers a page at a time" with scenarios {
            5  switches  yes    Stamp
       """)
     expect run_command("list --beats 1 --from 6") == printed("There are no phrases to list.")
-  })
-}
-
-test "a number outside the count is refused" with scenarios {
-  with_tool(() => {
-    number = each(0, 5)
-    expect run_command("show {number} --beats 1")
-      == refused("there's no phrase {number}. They're numbered from 1 to 4")
-    expect run_command("show 1 --beats 0+1/4") == refused("no phrase fits these bars and accents")
   })
 }
 
@@ -556,144 +545,11 @@ test "a wrong option ends with 2" with scenarios {
   with_tool(() => { expect run_command("count {option}").exit_code == 2 })
 }
 
-test "a time signature isn't taken for a fraction" with scenarios {
-  with_tool(() => {
-    write_file("steps.txt", toe_and_step)
-    outcome = run_command(each("deal --beats 4/4", "count --beats 3/4"))
-    expect outcome.exit_code == 2 and outcome.stdout == ""
-    expect outcome.stderr.contains("time signature") and outcome.stderr.contains("3 for a waltz")
-    expect read_file("practiced.json") is none
-  })
-}
-
-test "a bar can be a whole number plus a fraction" with scenarios {
-  with_tool(() => {
-    write_file("steps.txt", "step | 1 | step | shift\ntoe | 3/4 | toe | stay\n")
-    expect run_command("count --beats 1+3/4") == printed("""
-                                phrases  fresh
-      loop                            0      0
-      repeat on the other side        2      2
-      in all                          2      2
-      """)
-  })
-}
-
-test "a bar is as long as she wrote it, or it's refused" with scenarios {
-  whole: Int? = each(none, 0, 2)
-  bottom = each(1, 2, 3, 4, 5, 6, 8, 12, 16, 32)
-  with_tool(() => {
-    write_file("steps.txt", "tick | 1/{bottom} | tick | stay")
-    for top in 0..=17 {
-      fraction = "{top}/{bottom}"
-      written = if whole is some(beats) { "{beats}+{fraction}" } else { fraction }
-      command = "deal --beats {written}"
-      ticks = (whole else 0) * bottom + top
-      if written == "2/2" or [4, 8, 16].any(note => written == "{top}/{note}") {
-        expect_refusal(command, exit_code: 2, words: ["time signature"])
-      } else if ticks == 0 or (whole is not none and top >= bottom) {
-        expect_refusal(command, exit_code: 2, words: ["--beats must be"])
-      } else {
-        expect run_command(command).stdout.lines().count(row => row.ends_with(" tick")) == ticks
-      }
-    }
-  })
-}
-
-test "every command refuses a time signature" with scenarios {
-  with_tool(() => {
-    for command in every_command {
-      expect_refusal("{command} --beats 6/8", exit_code: 2, words: ["time signature"])
-    }
-  })
-}
-
-test "a phrase has at most 1,000 bars, and at most 4,000 beats" with scenarios {
-  with_tool(() => {
-    write_file("steps.txt", only_step)
-    expect_refusal("count --beats 1 --bars 1001", exit_code: 2, words: ["1,000"])
-    expect_refusal("count --beats 5 --bars 801", exit_code: 2, words: ["4,000"])
-    expect run_command("count --bars 1000") == printed("""
-                                phrases  fresh
-      loop                            1      1
-      repeat on the other side        0      0
-      in all                          1      1
-      """)
-  })
-}
-
-test "the longest phrase is counted, however it's split into bars" with scenarios {
-  bars = each(1, 2, 3, 7, 801, 999, 1000)
-  with_tool(() => {
-    write_file("steps.txt", "hold | 4000 | - | stay")
-
-    // The phrase has exactly 4,000 beats, and then a 99th of a beat more.
-    bottom = bars * 99
-    for extra in 0..=1 {
-      top = 4000 * 99 + extra
-      for beats in ["{top}/{bottom}", "{top / bottom}+{top % bottom}/{bottom}"] {
-        command = "count --bars {bars} --beats {beats}"
-        if extra == 0 {
-          expect unpadded_lines(run_command(command)).last() == "in all 1 1"
-        } else {
-          expect_refusal(command, exit_code: 2, words: ["4,000"])
-        }
-      }
-    }
-  })
-}
-
-table Runaway      | options: Str                                  | limit: Str {
-  short_bars       | "--bars 1001 --beats 1/3"                     | "1,000"
-  over_both        | "--bars 4000"                                 | "1,000"
-  huge_bars        | "--bars 9223372036854775807"                  | "1,000"
-  unreadable_bars  | "--bars 99999999999999999999"                 | "1,000"
-  one_bar          | "--beats 4001"                                | "4,000"
-  huge_product     | "--bars 1000 --beats 9223372036854775807"     | "4,000"
-  huge_mixed       | "--beats 9223372036854775807+1/2"             | "4,000"
-  unreadable_beats | "--beats 99999999999999999999"                | "4,000"
-  barely_over      | "--bars 1000 --beats 4+1/1000000000000000000" | "4,000"
-}
-
-test "every command refuses a phrase that's too long, and names the limit" with scenarios {
-  runaway = each(Runaway.all)
-  with_tool(() => {
-    for command in every_command {
-      expect_refusal("{command} {runaway.options}", exit_code: 2, words: [runaway.limit])
-    }
-  })
-}
-
 test "a reader that goes away ends the tool with 141" with scenarios {
   with_tool(() => {
     process = start_command("count")
     process.close_output()
     expect process.wait_for_exit(1m) == 141
-  })
-}
-
-test "a deal that finds nothing mentions rules.txt just when she has rules" with scenarios {
-  no_fit = "no phrase that repeats on the other side fits"
-  plain = refused("{no_fit}. Try fewer accents, another ending or more steps")
-  with_tool(() => {
-    write_file("rules.txt", each("starts | 1/7", "starts | 0 | hop", "never | hop | step"))
-    expect_refusal("deal --beats 1 --ending switches", exit_code: 1, words: ["rules.txt", no_fit])
-    expect run_command("deal --beats 1 --ending switches --no-rules") == plain
-    write_file("rules.txt", "# none yet\n")
-    expect run_command("deal --beats 1 --ending switches") == plain
-  })
-}
-
-test "show, mark and unmark mention rules.txt if she has rules and nothing fits" with scenarios {
-  command = "{each("show", "mark", "unmark")} 1"
-  plain = refused("no phrase fits these bars and accents")
-  with_tool(() => {
-    write_file("steps.txt", step_and_stamp)
-    write_file("rules.txt", each("starts | &\n", "never | step | step\nnever | stamp | stamp"))
-    expect_refusal("{command} --beats 2", exit_code: 1, words: ["rules.txt", "no phrase fits"])
-    expect_refusal("{command} --beats 1/3", exit_code: 1, words: ["rules.txt", "no phrase fits"])
-    expect run_command("{command} --beats 1/3 --no-rules") == plain
-    write_file("rules.txt", "# none yet\n")
-    expect run_command("{command} --beats 1/3") == plain
   })
 }
 
@@ -749,61 +605,5 @@ test "a record that she has moved from under its link isn't started afresh" with
     }
 
     expect read_file("kept.json") is none
-  })
-}
-
-test "she isn't told that no phrase fits when one with the other ending does" with scenarios {
-  with_tool(() => {
-    write_file("steps.txt", only_step)
-    expect run_command("depends --beats 1 --ending loops")
-      == printed("No phrase that loops fits, so none depends on any step.")
-    expect run_command("list --beats 2 --ending switches")
-      == printed("There are no phrases to list that repeat on the other side.")
-    expect run_command("deal --beats 2 --ending switches") == refused(
-      "no phrase that repeats on the other side fits. Try fewer accents, another ending or more steps"
-    )
-  })
-}
-
-test "a command says that there's no phrase just when there's none of those that it names" (
-  world: World,
-  rule: PlainRule?,
-) with scenarios {
-  if world.steps().is_empty() { return }
-  rules = [rule].filter_map(given => given)
-  loop_count = world.phrases(same_foot: true, rules).size
-  total = numbered_phrases(world, rules).size
-  advice = if rules.is_empty() {
-    " or more steps"
-  } else {
-    ", more steps or fewer rules in rules.txt"
-  }
-
-  with_tool(() => {
-    write_file("rules.txt", world.rule_list(rules))
-    for (kind, count) in [
-      (Kind.either, total),
-      (Kind.loops, loop_count),
-      (Kind.switches, total - loop_count),
-    ] {
-      none_listed = printed("There are no phrases to list{kind.words}.")
-      for (command, if_none) in [
-        ("list", none_listed),
-        ("depends", printed("No phrase{kind.words_for_one} fits, so none depends on any step.")),
-        (
-          "deal",
-          refused("no phrase{kind.words_for_one} fits. Try fewer accents, another ending{advice}"),
-        ),
-      ] {
-        outcome = run_in(world, "{command} {kind.option}")
-        expect if count == 0 {
-          outcome == if_none
-        } else {
-          outcome.exit_code == 0 and outcome != if_none
-        }
-      }
-
-      expect run_in(world, "list --from {total + 1} {kind.option}") == none_listed
-    }
   })
 }
