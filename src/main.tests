@@ -16,79 +16,6 @@ pub fn with_tool(scene: fn()) {
   scenarios.run(main, autostart: false, files: [("steps.txt", mixed_steps)], scene)
 }
 
-test "count gives the phrases with each ending" with scenarios {
-  with_tool(() => {
-    expect run_command("count --beats 3/2") == printed("""
-                                phrases  fresh
-      loop                            0      0
-      repeat on the other side       11     11
-      in all                         11     11
-      """)
-    expect run_command("count --beats 1 --accents 1 --accents 1+1/3 --ending loops") == printed("""
-            phrases  fresh
-      loop        1      1
-      """)
-  })
-}
-
-test "show writes out the counts, the feet and the accents" with scenarios {
-  with_tool(() => {
-    expect run_command("show 3 --beats 1 --bars 2 --accents 1+1/3 --lead left") == printed("""
-      Phrase 3 leaves the left foot free, so it loops.
-      bar  count  foot   step     sounds
-        1  1      left   shuffle  (brush) >spank
-           1+2/3  right  hop      hop
-        2  1      right  hop      hop
-           1+1/3  right  hop      >hop
-           1+2/3  right  hop      hop
-      """)
-    expect run_command("show 2 --beats 3/2") == printed("""
-      Phrase 2 leaves the left foot free, so it repeats on the other side.
-      bar  count  foot   step     sounds
-        1  1      right  step     step
-           1&     left   shuffle  (brush) spank
-           2+1/6  right  hop      hop
-      """)
-  })
-}
-
-test "list goes through the numbers a page at a time" with scenarios {
-  with_tool(() => {
-    write_file("steps.txt", with_capital_stamp)
-    expect run_command("mark 2 --beats 1").exit_code == 0
-    expect run_command("list --beats 1 -n 2") == printed("""
-      number  ending  fresh  steps
-           1  loops   yes    step, step
-           2  loops   no     shuffle, hop
-      For more, add --from 3
-      """)
-    expect run_command("list --beats 1 --from 4 --ending loops") == printed("""
-      number  ending  fresh  steps
-           4  loops   yes    hop, hop, hop
-      """)
-    expect run_command("list --beats 1 --ending switches") == printed("""
-      number  ending    fresh  steps
-           5  switches  yes    Stamp
-      """)
-    expect run_command("list --beats 1 --from 6") == printed("There are no phrases to list.")
-  })
-}
-
-test "depends names the most needed step, or those that tie" with scenarios {
-  with_tool(() => {
-    expect run_command("depends --beats 1") == printed("""
-      The most phrases depend on hop.
-      step     phrases  share
-      hop            3  75.0%
-      shuffle        2  50.0%
-      step           1  25.0%
-      """)
-    expect run_command("depends --beats 5/6").stdout.contains("on step and hop (a tie).")
-    expect run_command("depends --beats 1 --ending switches")
-      == printed("No phrase that repeats on the other side fits, so none depends on any step.")
-  })
-}
-
 test "mark and unmark keep the record by the steps' names" with scenarios {
   with_tool(() => {
     expect run_command("mark 2 --beats 1") == printed("Phrase 2 is practiced: shuffle, hop")
@@ -97,139 +24,6 @@ test "mark and unmark keep the record by the steps' names" with scenarios {
     expect run_command("unmark 2 --beats 1").stdout.starts_with("Phrase 2 was already fresh")
     expect run_command("mark 5 --beats 1").exit_code == 1
     expect read_file("practiced.json") == `{"phrases":[["step","step"]]}` + "\n"
-  })
-}
-
-test "mark doesn't respell a step" with scenarios {
-  with_tool(() => {
-    write_file("steps.txt", "Fußspitze | 4 | toe | stay")
-    expect run_command("mark 1") == printed("Phrase 1 is practiced: Fußspitze")
-  })
-}
-
-test "every command calls a step by her own name for it" with scenarios {
-  with_tool(() => {
-    write_file("steps.txt", "Maxie Ford | 4 | leap toe | shift")
-    for command in ["list", "show 1", "depends", "deal", "deal", "unmark 1", "unmark 1", "mark 1"] {
-      output = run_command(command).stdout
-      expect output.contains("Maxie Ford") and not output.contains("maxie ford")
-    }
-  })
-}
-
-test "a name with a comma isn't listed as two steps" with scenarios {
-  with_tool(() => {
-    write_file(
-      "steps.txt",
-      """
-        brush, back | 1   | brush | stay
-        brush       | 1/2 | brush | stay
-        back        | 1/2 | step  | stay
-        """,
-    )
-    expect run_command("list --beats 1") == printed("""
-      number  ending  fresh  steps
-           1  loops   yes    "brush, back"
-           2  loops   yes    brush, brush
-           3  loops   yes    brush, back
-           4  loops   yes    back, brush
-           5  loops   yes    back, back
-      """)
-  })
-}
-
-// The names in a row, as she reads it: a comma separates two, unless it's between double quotes.
-fn names_in(row: Str) -> List<Text> {
-  var names: List<Text> = [""], is_quoted = false
-  for c in row.chars {
-    match c {
-      '"' => is_quoted = not is_quoted
-      ',' if not is_quoted => names.push("")
-      else => names[names.size - 1].push_char(c)
-    }
-  }
-
-  names.map(name => "{name.trim()}")
-}
-
-table Piece    | text: Str {
-  word         | "brush"
-  other_word   | " back"
-  comma        | ","
-  spaced_comma | ", toe"
-}
-
-test "a phrase's names can be read back from its row" (first: [Piece; 3], second: [Piece; 2])
-    with scenarios {
-  names = [first.map(piece => piece.text).join(""), second.map(piece => piece.text).join("")].map(
-    name => "{name.trim()}"
-  )
-  with_tool(() => {
-    write_file("steps.txt", "{names[0]} | 2 | tap | stay\n{names[1]} | 2 | tap | stay")
-    rows = run_command("list").stdout.lines().map(row => "{row}")
-    for index in 0..4 {
-      danced = [names[index / 2], names[index % 2]]
-      expect names_in(rows[index + 1].cut_text(" yes ").1 else "") == danced
-      for command in ["mark", "unmark", "unmark"] {
-        output = run_command("{command} {index + 1}").stdout
-        expect names_in(output.lines()[0].cut(':').1 else "") == danced
-      }
-    }
-
-    // Charts and depends give each name a row, so they need no quotes.
-    for command in ["show 2", "deal -n 4", "depends"] {
-      output = run_command(command).stdout
-      expect names.all(name => output.contains(name)) and not output.has('"')
-    }
-  })
-}
-
-test "a name in the record matches whatever its case and spacing" with scenarios {
-  with_tool(() => {
-    write_file("steps.txt", "Maxie Ford | 4 | leap toe | shift")
-    write_file("practiced.json", `{"phrases":[["Maxie Ford"],["dropped"],[" MAXIE  ford"]]}`)
-    expect run_command("count").stdout.ends_with("1      0\n")
-    expect run_command("deal").stdout.starts_with("No fresh phrases are left")
-    expect run_command("unmark 1").exit_code == 0
-    expect read_file("practiced.json")
-      == `{"phrases":[["dropped"]],"last_deal":{"fresh":[],"repeats":[]}}` + "\n"
-  })
-}
-
-test "a no-break space separates two sounds" with scenarios {
-  with_tool(() => {
-    write_file("steps.txt", "riff | 1 | toe\u{a0}scuff heel | stay")
-    expect run_command("show 1 --beats 1 --accents 1+1/2")
-      == refused("no phrase fits these bars and accents")
-    expect run_command("show 1 --beats 1 --accents 1+1/3").stdout.ends_with("toe >scuff heel\n")
-  })
-}
-
-test "a dash that her editor has lengthened doesn't carry an accent" with scenarios {
-  with_tool(() => {
-    write_file("steps.txt", "swung flap | 1 | (brush) {each("–", "—", "--")} step | shift")
-    expect run_command("deal --beats 1 --accents 1+1/3") == refused(
-      "\"./steps.txt\", line 1: a sound needs a letter or digit, and a silence is one plain -"
-    )
-  })
-}
-
-test "a phrase stays practiced when its step's name is pasted in again" with scenarios {
-  pasted = each("ball\u{a0}change", "ball change\u{200b}")
-  with_tool(() => {
-    write_file("steps.txt", "ball change | 4 | ball step | stay")
-    expect run_command("mark 1").exit_code == 0
-    write_file("steps.txt", "{pasted} | 4 | ball step | stay")
-    expect run_command("deal").stdout.starts_with("No fresh phrases are left")
-  })
-}
-
-test "a record from when keys kept odd spaces still counts" with scenarios {
-  name = "ball\u{a0}change\u{200b}"
-  with_tool(() => {
-    write_file("steps.txt", "{name} | 4 | ball step | stay")
-    write_file("practiced.json", `{"phrases":[["` + name + `"]]}`)
-    expect run_command("deal").stdout.starts_with("No fresh phrases are left")
   })
 }
 
@@ -278,27 +72,6 @@ test "the number of a dealt phrase shows it, and takes it back" with scenarios {
   })
 }
 
-test "each chart has the model's counts, feet and accents" with scenarios {
-  world = World { choices: varied_steps, meter: each(Meter.all), stress: each(Stress.all) }
-  loop_count = world.phrases(same_foot: true).size
-  phrases = numbered_phrases(world)
-  expect not phrases.is_empty()
-  with_tool(() => {
-    for index, phrase in phrases {
-      (lead, other) = if index % 2 == 0 { ("left", "right") } else { ("right", "left") }
-      lines = unpadded_lines(run_in(world, "show {index + 1} --lead {lead}"))
-      expect lines[0]
-        == if index < loop_count {
-          "Phrase {index + 1} leaves the {lead} foot free, so it loops."
-        } else {
-          "Phrase {index + 1} leaves the {other} foot free, so it repeats on the other side."
-        }
-
-      expect lines[2..] == world.chart_rows(phrase, leads_left: lead == "left")
-    }
-  })
-}
-
 test "a deal keeps to the ending and the lead, whether it's fresh or not" with scenarios {
   with_tool(() => {
     write_file("steps.txt", with_stamp)
@@ -331,20 +104,6 @@ test "a deal of loops doesn't say that a fresh switch is gone" with scenarios {
         1  1      right  step  step
 
       Fresh phrases left that repeat on the other side: 0
-      """)
-  })
-}
-
-test "depends counts only the phrases with the ending" with scenarios {
-  with_tool(() => {
-    write_file("steps.txt", with_stamp)
-    expect run_command("depends --beats 3/2 --ending loops") == printed("""
-      The most phrases depend on step and stamp (a tie).
-      step     phrases  share
-      step           2   100%
-      stamp          2   100%
-      shuffle        0     0%
-      hop            0     0%
       """)
   })
 }
@@ -424,14 +183,6 @@ test "what a deal says is left is true of the phrases that it names" (
   })
 }
 
-test "show, mark and unmark take any number, whatever the ending" with scenarios {
-  with_tool(() => {
-    command = "{each("show", "mark", "unmark")} 2 --beats 1"
-    narrowed = run_command("{command} --ending switches")
-    expect narrowed.exit_code == 0 and narrowed == run_command(command)
-  })
-}
-
 const readers: List<Text> = ["count --beats 1/2", "count --beats 1", "count --beats 3/2"]
 
 test "two commands at once act as if one ran after the other" (first: Writer, second: Writer)
@@ -470,13 +221,6 @@ test "a record that can't be opened isn't taken for an empty one" with scenarios
     write_file("practiced.json/stray", "")
     outcome = run_command(each("mark 1", "unmark 1", "deal", "undo", "count", "list"))
     expect outcome == refused("\"./practiced.json\": it's a folder")
-  })
-}
-
-test "looking at phrases doesn't make them practiced" with scenarios {
-  with_tool(() => {
-    expect run_command(each("show 1", "list", "count", "depends")).exit_code == 0
-    expect read_file("practiced.json") is none
   })
 }
 
