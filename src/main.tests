@@ -1,10 +1,26 @@
-// These tests run the real main on a simulated machine.
-import server/scenarios { read_file, run_command, start_command, write_file }
+// These tests run the real main on a simulated machine. Here are those of `init` and of the command
+// line as a whole. Each other subject has a file in commands/.
+import server/scenarios { read_file, remove_file, run_command, start_command, write_file }
 import ./samples { mixed_steps }
-import ./commands/helpers { refused }
+import ./commands/helpers { printed, refused }
 
+// Runs a scene in a folder whose steps.txt has `mixed_steps`.
 pub fn with_tool(scene: fn()) {
   scenarios.run(main, autostart: false, files: [("steps.txt", mixed_steps)], scene)
+}
+
+test "the starter's steps can be counted straight after init" with scenarios {
+  with_tool(() => {
+    remove_file("steps.txt")
+    expect run_command("init")
+      == printed("Wrote steps.txt. Put your own steps in it, and then try `taps count`.")
+    expect run_command("count --accents 1,2&,4") == printed("""
+                                phrases    fresh
+      loop                      181,935  181,935
+      repeat on the other side  181,935  181,935
+      in all                    363,870  363,870
+      """)
+  })
 }
 
 test "init writes a list that works, and never replaces hers" with scenarios {

@@ -18,6 +18,13 @@ pub const with_stamp = "{mixed_steps}\nstamp | 1 | stamp | shift"
 // The same, with a name that isn't spelled as it's kept in the record.
 pub const with_capital_stamp = "{mixed_steps}\nStamp | 1 | stamp | shift"
 
+pub const swung_steps = """
+  swung flap | 1   | (brush) - step | shift
+  hop        | 1/3 | hop            | stay  | standing
+  shuffle    | 2/3 | (brush) spank  | stay
+  stamp      | 1/2 | stamp          | shift
+  """
+
 // With `--beats 1`, each step of one beat is a phrase. Toe or tip loops, so it's number 1, and step
 // switches. Tip is toe under a new name.
 pub const only_step = "step | 1 | step | shift\n"

@@ -2,7 +2,7 @@
 import server/scenarios { read_file, run_command, write_file }
 import ../main { with_tool }
 import ../model { Meter, Stress, World, varied_steps }
-import ../samples { with_capital_stamp, with_stamp }
+import ../samples { swung_steps, with_capital_stamp, with_stamp }
 import ./helpers { numbered_phrases, printed, run_in, unpadded_lines }
 
 test "count gives the phrases with each ending" with scenarios {
@@ -59,6 +59,19 @@ test "show writes out the counts, the feet and the accents" with scenarios {
         1  1      right  step     step
            1&     left   shuffle  (brush) spank
            2+1/6  right  hop      hop
+      """)
+  })
+}
+
+test "a chart follows a step across a bar line" with scenarios {
+  with_tool(() => {
+    write_file("steps.txt", swung_steps)
+    expect run_command("show 21 --beats 1 --bars 2 --accents 2:1 --lead left") == printed("""
+      Phrase 21 leaves the right foot free, so it repeats on the other side.
+      bar  count  foot   step        sounds
+        1  1      right  hop         hop
+           1+1/3  left   swung flap  (brush) - >step
+        2  1+1/3  right  shuffle     (brush) spank
       """)
   })
 }

@@ -4,6 +4,7 @@ import server/scenarios {
 }
 import ../main { with_tool }
 import ../model { Meter, Stress, World, varied_steps }
+import ../samples { swung_steps }
 import ./helpers {
   SmallNumber, Writer, deal_and_check, no_deal, numbered_phrases, printed, refused, run_in,
   took_back, unpadded_lines,
@@ -17,6 +18,23 @@ test "mark and unmark keep the record by the steps' names" with scenarios {
     expect run_command("unmark 2 --beats 1").stdout.starts_with("Phrase 2 was already fresh")
     expect run_command("mark 5 --beats 1").exit_code == 1
     expect read_file("practiced.json") == `{"phrases":[["step","step"]]}` + "\n"
+  })
+}
+
+test "unmarking a fresh phrase says so, and leaves her marks alone" with scenarios {
+  with_tool(() => {
+    write_file("steps.txt", swung_steps)
+    expect run_command("mark 3 --beats 1") == printed("Phrase 3 is practiced: shuffle, hop")
+    expect run_command("unmark 5 --beats 1") == printed("""
+      Phrase 5 was already fresh: swung flap
+      If you meant another, give the --beats, --bars and --accents that it was dealt with.
+      """)
+    expect run_command("list --beats 1 --from 2 -n 2") == printed("""
+      number  ending  fresh  steps
+           2  loops   yes    hop, shuffle
+           3  loops   no     shuffle, hop
+      For more, add --from 4
+      """)
   })
 }
 

@@ -3,7 +3,7 @@ import server/scenarios {
   check_all_or_nothing, check_concurrent, read_file, run_command, write_file,
 }
 import ../main { with_tool }
-import ../samples { mixed_steps, step_and_stamp, tip_and_step, toe_and_step, with_stamp }
+import ../samples { mixed_steps, only_step, step_and_stamp, tip_and_step, toe_and_step, with_stamp }
 import ./helpers { Writer, dealt_numbers, no_deal, printed, refused, took_back, unpadded_lines }
 
 test "undo takes back the last deal that wasn't refused, and only once" with scenarios {
@@ -221,5 +221,32 @@ test "an undo doesn't move a mark that a rename has turned into a dealt phrase" 
     edit_record("toe", "Tip")
     expect run_command("undo") == took_back("0")
     expect dealt_numbers(run_command("deal -n 3 --beats 1")) == [2, 3, 1]
+  })
+}
+
+test "a dealt phrase that's also among her later marks stays the newest" with scenarios {
+  with_tool(() => {
+    write_file("steps.txt", "tip | 1 | toe | stay\nheel | 1 | heel | stay | standing\n{only_step}")
+    write_file(
+      "practiced.json",
+      `{"phrases":[["tip"],["heel"],["step"],["tip"]],`
+        + `"last_deal":{"fresh":[["tip"],["heel"]],"repeats":[],"marked":[["step"],["tip"]]}}`,
+    )
+    expect run_command("undo") == took_back("1")
+    expect run_command("deal -n 3 --beats 1") == printed("""
+      Phrase 2 leaves the right foot free, so it loops.
+      bar  count  foot  step  sounds
+        1  1      left  heel  heel
+
+      No fresh phrases are left, so here is what you've left alone the longest.
+
+      Phrase 3 leaves the left foot free, so it repeats on the other side.
+      bar  count  foot   step  sounds
+        1  1      right  step  step
+
+      Phrase 1 leaves the right foot free, so it loops.
+      bar  count  foot   step  sounds
+        1  1      right  tip   toe
+      """)
   })
 }
