@@ -1,4 +1,4 @@
-import json
+import ./changes { Change, Name }
 import ./model { Meter, PlainRule, Stress, World, varied_steps }
 import ./samples { catalog_of, grid_of, mixed_steps }
 
@@ -101,37 +101,25 @@ test "a long step is dealt often, though few phrases have it" {
   expect 175 < with_stamp < 225
 }
 
-// Each name is a step of one beat, and so a phrase.
-type Name = step | stamp | toe | heel | hop
-type Change = mark(Name) | unmark(Name) | rename(from: Name, to: Name)
 type FewPhrases = Int where 1 <= it <= 3
 data Round { ending: Ending?, wanted: FewPhrases, seed: Int, since: [Change; 4], is_undone: Bool }
 
+// A step for each Name, in the same order.
 const one_beat_steps = """
   step  | 1 | step  | shift
   stamp | 1 | stamp | shift
   toe   | 1 | toe   | stay
   heel  | 1 | heel  | stay
   hop   | 1 | hop   | stay
+  flap  | 1 | flap  | shift
   """
 
 // A diary lists each time that she practiced, in order.
-fn Change.diary_after(self, diary: [Name]) -> List<Name> {
-  match self {
+fn diary_after(change: Change, diary: [Name]) -> List<Name> {
+  match change {
     :mark(name) => diary + [name]
     :unmark(name) => diary.filter(other => other != name)
     :rename(from, to) => diary.map(name => if name == from { to } else { name })
-  }
-}
-
-fn Change.apply(self, edit practice: Practice) {
-  match self {
-    :mark(name) => practice.mark([name.name])
-    :unmark(name) => _ = practice.forget([name.name])
-    :rename(from, to) => {
-      edited = json.encode(practice).replace("\"{from}\"", "\"{to.name.upper_ascii()}\"")
-      practice = json.decode_saved<Practice>(edited).with_keys()
-    }
   }
 }
 
@@ -152,8 +140,8 @@ test "repeats come in the order in which she last practiced them" (rounds: [Roun
     diary += names_of(hand.fresh + hand.repeats)
     for change in round.since {
       change.apply(edit practice)
-      diary = change.diary_after(diary)
-      undealt = change.diary_after(undealt)
+      diary = diary_after(change, diary)
+      undealt = diary_after(change, undealt)
     }
 
     if round.is_undone {

@@ -1,14 +1,4 @@
-type Name = step | stamp | hop | toe | heel | flap
-type Change = mark(Name) | unmark(Name)
-
-fn Name.spelling(self) -> Spelling { [@name] }
-
-fn Practice.apply(edit self, change: Change) {
-  match change {
-    :mark(name) => @mark(name.spelling())
-    :unmark(name) => _ = @forget(name.spelling())
-  }
-}
+import ./changes { Change, Name }
 
 // A record that she has edited may list a phrase twice, and then its last place is what counts.
 fn Practice.order(self) -> List<Spelling> { Set.of(@phrases.reversed()).keys().reversed() }
@@ -22,8 +12,8 @@ test "an undo leaves the record as if the deal had never been made" (
   var practice = copy undealt
   practice.record(Set.of(hand.map(name => name.spelling())).keys())
   for change in since.filter_map(change => change) {
-    practice.apply(change)
-    undealt.apply(change)
+    change.apply(edit practice)
+    change.apply(edit undealt)
   }
 
   practiced = practice.order().size
