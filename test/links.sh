@@ -1,17 +1,7 @@
 #!/bin/sh
 # Runs the built program, $PROGRAM, among real links, where its limits apply.
 set -eu
-
-# Runs the program from a folder, and checks that it's refused with these words. They're left in err.
-expect_refusal() {
-  words=$1 from=$2 code=0
-  shift 2
-  (cd "$from" && "$PROGRAM" "$@") > out 2> err || code=$?
-  if [ "$code" != 1 ] || [ -s out ] || ! grep -qF -- "$words" err; then
-    echo "$* from $from: expected a refusal with '$words', but got $code: $(cat out err)"
-    exit 1
-  fi
-}
+. "$(dirname "$0")/helpers.sh"
 
 # Eight deals at once share out the 256 phrases of two beats, by eight paths to one record.
 mkdir -p shared/A/below shared/B shared/elsewhere
@@ -52,6 +42,19 @@ for target in kept.json gone/kept.json steps.txt/kept.json second.json practiced
   [ "$(readlink broken/practiced.json)" = "$target" ]
   [ ! -e kept.json ]
   "$PROGRAM" show 1 --folder broken > /dev/null
+done
+
+# A rules.txt may be a link within its folder, but not out of it, or to nothing.
+"$PROGRAM" init --folder studio > /dev/null
+echo 'starts | 1/7' | tee outside.txt > studio/inside.txt
+ln -s inside.txt studio/rules.txt
+expect_refusal 'fewer rules in rules.txt' studio deal
+
+for target in ../outside.txt missing.txt rules.txt; do
+  ln -sfn "$target" studio/rules.txt
+  expect_refusal "rules.txt can't be read" studio deal
+  [ ! -e studio/practiced.json ]
+  expect_answer 'in all' studio count --no-rules
 done
 
 # Her folder is on another disk, with a link to it at home. From there, she's told to give its path.
@@ -96,6 +99,13 @@ for folder in inside absolute_inside back tap/../../home/Music/tap ../outside ..
   [ ! -s err ]
   "$PROGRAM" undo --folder home/Music/tap > /dev/null
 done
+
+# A link to a folder that holds it works just if that folder is within the current one.
+ln -s .. usb/tap/waltz/up
+expect_answer 'in all' usb count --folder tap/waltz/up
+expect_answer 'in all' usb/tap count --folder waltz/up
+expect_refusal 'real path' usb/tap/waltz count --folder up
+expect_refusal 'real path' home count --folder ../usb/tap/waltz/up
 
 ln -s circle home/circle
 expect_refusal circle home count --folder circle
