@@ -162,14 +162,7 @@ fn deal(home: Path, options: Options, wanted: Positive) -> Text {
 
   catalog = load_catalog(home, options)
   if catalog.count(options.ending).is_zero() {
-    phrase = report.kind_of_phrase(options.ending)
-    if catalog.grid.has_rules() {
-      fail error.other(
-        "no {phrase} fits. Try fewer accents, another ending, more steps or fewer rules in rules.txt"
-      )
-    }
-
-    fail error.other("no {phrase} fits. Try fewer accents, another ending or more steps")
+    fail report.nothing_to_deal(catalog, options.ending)
   }
 
   seed = Random.below(Int.max_value())

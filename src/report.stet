@@ -1,5 +1,7 @@
 // What the commands print.
 import big { Nat }
+import error
+import system
 import unicode
 import ./catalog { Catalog, Ending, Numbered }
 import ./dealer { Hand, count_fresh, has_distinct_keys, practiced_numbers }
@@ -8,10 +10,23 @@ import ./footwork { Foot, dance }
 import ./grid { Grid, Move }
 import ./practice { Practice }
 
-table heading(ending: Ending?) -> Str {
-  some(:loops)    => "loop"
-  some(:switches) => "repeat on the other side"
-  none            => "in all"
+// What one phrase does, and what several do.
+data Verb { singular: Literal, plural: Literal }
+
+// Every sentence or heading that speaks of an ending takes its words from here.
+table verb(ending: Ending) -> Verb {
+  :loops    => Verb { singular: "loops", plural: "loop" }
+  :switches => Verb { singular: "repeats on the other side", plural: "repeat on the other side" }
+}
+
+// The words that narrow "phrase" to the kind that she asked for, if she asked for one.
+fn that_ends(ending: Ending?) -> Text {
+  if ending is some(chosen) { " that {verb(chosen).singular}" } else { "" }
+}
+
+// The same for "phrases".
+fn that_end(ending: Ending?) -> Text {
+  if ending is some(chosen) { " that {verb(chosen).plural}" } else { "" }
 }
 
 fn amount(count: Nat) -> Text { count.decimal().with_commas() }
@@ -23,7 +38,8 @@ pub fn counts(catalog: Catalog, only: Ending?, practice: Practice) -> Text {
   var rows: List<List<Text>> = [["", "phrases", "fresh"]]
   for ending in endings {
     fresh = count_fresh(catalog, ending, practice)
-    rows.push([heading(ending), amount(catalog.count(ending)), amount(fresh)])
+    heading = if ending is some(chosen) { verb(chosen).plural } else { "in all" }
+    rows.push([heading, amount(catalog.count(ending)), amount(fresh)])
   }
 
   unicode.format_table(rows, [:left, :right, :right])
@@ -75,8 +91,8 @@ pub fn chart(catalog: Catalog, numbered: Numbered, lead: Foot) -> Text {
   }
 
   free = footwork.free_at_end
-  ending = if free == lead { "loops" } else { "repeats on the other side" }
-  "Phrase {numbered.number} leaves the {free.name} foot free, so it {ending}.\n"
+  ending: Ending = if free == lead { :loops } else { :switches }
+  "Phrase {numbered.number} leaves the {free.name} foot free, so it {verb(ending).singular}.\n"
     + unicode.format_table(rows, [:right])
 }
 
@@ -96,18 +112,11 @@ fn percentage(part: Nat, whole: Nat) -> Text {
 expect [0, 1, 3333, 9999, 10_000].map(n => percentage(Nat.from_u64(u64(n)), Nat.from_u64(10_000)))
   == ["0%", "<0.1%", "33.3%", ">99.9%", "100%"]
 
-// Stands for "phrase" in a sentence that's only about those that she asked for.
-pub table kind_of_phrase(ending: Ending?) -> Literal {
-  some(:loops)    => "phrase that loops"
-  some(:switches) => "phrase that repeats on the other side"
-  none            => "phrase"
-}
-
 pub fn most_needed(ranking: [Dependence], ending: Ending?, total: Nat) -> Text {
   proved require has_most_needed_first(ranking)
 
   if total.is_zero() {
-    return "No {kind_of_phrase(ending)} fits, so none depends on any step.\n"
+    return "No phrase{that_ends(ending)} fits, so none depends on any step.\n"
   }
 
   names = leaders(ranking).map(row => row.step)
@@ -121,22 +130,15 @@ pub fn most_needed(ranking: [Dependence], ending: Ending?, total: Nat) -> Text {
     + unicode.format_table(rows, [:left, :right, :right])
 }
 
-// The words that narrow "phrases" to those that she asked for.
-table qualifier(ending: Ending?) -> Str {
-  some(:loops)    => " that loop"
-  some(:switches) => " that repeat on the other side"
-  none            => ""
-}
-
 pub fn dealt(catalog: Catalog, ending: Ending?, hand: Hand, lead: Foot) -> Text {
   proved require every numbered in hand.fresh + hand.repeats { numbered.is_true_to(catalog.grid) }
 
   var parts = hand.fresh.map(numbered => chart(catalog, numbered, lead))
   parts.push(
     if hand.repeats.is_empty() {
-      "Fresh phrases left{qualifier(ending)}: {amount(hand.fresh_left)}\n"
+      "Fresh phrases left{that_end(ending)}: {amount(hand.fresh_left)}\n"
     } else {
-      "No fresh phrases{qualifier(ending)} are left, so here is what you've left alone the longest.\n"
+      "No fresh phrases{that_end(ending)} are left, so here is what you've left alone the longest.\n"
     }
   )
   parts += hand.repeats.map(numbered => chart(catalog, numbered, lead))
@@ -159,7 +161,7 @@ pub fn listing(
   first = catalog.first_number(ending)
   end = first.add(catalog.count(ending))
   var number = if start.compare(first) < 0 { first } else { start }
-  if number.compare(end) >= 0 { return "There are no phrases to list{qualifier(ending)}.\n" }
+  if number.compare(end) >= 0 { return "There are no phrases to list{that_end(ending)}.\n" }
 
   var rows: List<List<Text>> = [["number", "ending", "fresh", "steps"]]
   while rows.size <= limit and number.compare(end) < 0 {
@@ -172,4 +174,19 @@ pub fn listing(
 
   more = if number.compare(end) < 0 { "For more, add --from {number}\n" } else { "" }
   unicode.format_table(rows, [:right]) + more
+}
+
+// The refusal of a command that needs a phrase, when none of this kind fits.
+fn no_phrase_fits(ending: Ending?, rest: Str) -> error.Error {
+  error.other(system.unquoted_line("no phrase{that_ends(ending)} fits{rest}"))
+}
+
+pub fn nothing_to_deal(catalog: Catalog, ending: Ending?) -> error.Error {
+  advice = if catalog.grid.has_rules() {
+    "fewer accents, another ending, more steps or fewer rules in rules.txt"
+  } else {
+    "fewer accents, another ending or more steps"
+  }
+
+  no_phrase_fits(ending, ". Try {advice}")
 }
