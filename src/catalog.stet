@@ -350,25 +350,9 @@ pub spec fn Numbered.is_true_to(self, grid: Grid) -> Bool {
   grid.is_phrase(@phrase) and number_of(grid, @phrase) == @number.value()
 }
 
-pub data NoSuchPhrase { number: Nat, count: Nat, has_rules: Bool }
+pub fn Catalog.look_up(self, number: Nat) -> Numbered? {
+  claim (result is not none) == is_counted(@grid, number.value(), none)
+  claim if result is some(found) { found.number == number and found.is_true_to(@grid) }
 
-pub NoSuchPhrase is Shown {
-  fn text(self) -> LogLine {
-    if not @count.is_zero() {
-      "there's no phrase {@number}. They're numbered from 1 to {@count}"
-    } else if @has_rules {
-      "no phrase fits these bars and accents under the rules in rules.txt"
-    } else {
-      "no phrase fits these bars and accents"
-    }
-  }
-}
-
-pub fn Catalog.look_up(self, number: Nat) -> Numbered {
-  claim succeeds == is_counted(@grid, number.value(), none)
-  claim if succeeds { result.number == number and result.is_true_to(@grid) }
-
-  phrase = @phrase(number)
-    else fail NoSuchPhrase { number, count: @count(), has_rules: @grid.has_rules() }
-  Numbered { number, phrase }
+  Numbered { number, phrase: try @phrase(number) }
 }

@@ -7,7 +7,7 @@ import system
 import ./beats {
   Accents, Bar, Bars, Beats, Positive, has_too_many_beats, max_beats, max_beats_with_bans,
 }
-import ./catalog { Catalog, Ending, number_of }
+import ./catalog { Catalog, Ending, Numbered, is_counted, number_of }
 import ./dealer
 import ./dependence
 import ./folder
@@ -197,11 +197,17 @@ fn undo(home: Path) -> Text {
   report.taken_back(made_fresh)
 }
 
+fn look_up(catalog: Catalog, number: Nat) -> Numbered {
+  claim succeeds == is_counted(catalog.grid, number.value(), none)
+
+  catalog.look_up(number) else fail report.no_such_phrase(catalog, number)
+}
+
 fn mark(home: Path, catalog: Catalog, number: Nat) -> Text {
-  chosen = catalog.look_up(number).phrase
-  spelling = spell(catalog.grid, chosen)
+  chosen = look_up(catalog, number)
+  spelling = spell(catalog.grid, chosen.phrase)
   folder.change_practice(home, (edit practice) => practice.mark(spelling))
-  "Phrase {number} is practiced: {report.step_names(catalog.grid, chosen)}\n"
+  report.marked(catalog.grid, chosen)
 }
 
 fn unmark(home: Path, catalog: Catalog, number: Nat) -> Text {
@@ -214,14 +220,10 @@ fn unmark(home: Path, catalog: Catalog, number: Nat) -> Text {
     }
   }
 
-  chosen = catalog.look_up(number).phrase
-  spelling = spell(catalog.grid, chosen)
+  chosen = look_up(catalog, number)
+  spelling = spell(catalog.grid, chosen.phrase)
   was_practiced = folder.change_practice(home, (edit practice) => practice.forget(spelling))
-  names = report.step_names(catalog.grid, chosen)
-  if was_practiced { return "Phrase {number} is fresh: {names}\n" }
-
-  "Phrase {number} was already fresh: {names}\n"
-    + "If you meant another, give the --beats, --bars and --accents that it was dealt with.\n"
+  report.unmarked(catalog.grid, chosen, was_practiced)
 }
 
 // Carries out the command, and returns what to print.
@@ -231,7 +233,7 @@ fn run(options: Options) -> Text {
   match options.command {
     :init => {
       folder.create(home)
-      "Wrote steps.txt. Put your own steps in it, and then try `taps count`.\n"
+      report.wrote_steps
     }
     :count => report.counts(load_catalog(home, options), options.ending, folder.read_practice(home))
     :deal(wanted) => deal(home, options, wanted.phrases)
@@ -243,7 +245,7 @@ fn run(options: Options) -> Text {
     }
     :show(number) => {
       catalog = load_catalog(home, options)
-      report.chart(catalog, catalog.look_up(number.value), options.lead)
+      report.chart(catalog, look_up(catalog, number.value), options.lead)
     }
     :depends => {
       catalog = load_catalog(home, options)

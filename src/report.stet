@@ -1,4 +1,5 @@
-// What the commands print.
+// What the commands print, and how they say that they have no phrase to give. Any other refusal is
+// worded where it's found, such as a bad line in steps.stet, or a bad option in main.stet.
 import big { Nat }
 import error
 import system
@@ -29,6 +30,8 @@ fn that_end(ending: Ending?) -> Text {
   if ending is some(chosen) { " that {verb(chosen).plural}" } else { "" }
 }
 
+pub const wrote_steps = "Wrote steps.txt. Put your own steps in it, and then try `taps count`.\n"
+
 fn amount(count: Nat) -> Text { count.decimal().with_commas() }
 
 pub fn counts(catalog: Catalog, only: Ending?, practice: Practice) -> Text {
@@ -50,7 +53,7 @@ fn listed_name(name: Str) -> Text {
   if name.has(',') { "\"{name}\"" } else { name }
 }
 
-pub fn step_names(grid: Grid, phrase: [Int]) -> Text {
+fn step_names(grid: Grid, phrase: [Int]) -> Text {
   phrase.map(index => listed_name(grid.moves[index].step.name)).join(", ")
 }
 
@@ -149,6 +152,18 @@ pub fn taken_back(made_fresh: Int) -> Text {
   "Took back the last deal. Phrases made fresh: {made_fresh.with_commas()}\n"
 }
 
+pub fn marked(grid: Grid, chosen: Numbered) -> Text {
+  "Phrase {chosen.number} is practiced: {step_names(grid, chosen.phrase)}\n"
+}
+
+pub fn unmarked(grid: Grid, chosen: Numbered, was_practiced: Bool) -> Text {
+  names = step_names(grid, chosen.phrase)
+  if was_practiced { return "Phrase {chosen.number} is fresh: {names}\n" }
+
+  "Phrase {chosen.number} was already fresh: {names}\n"
+    + "If you meant another, give the --beats, --bars and --accents that it was dealt with.\n"
+}
+
 // A line for each phrase with this ending, from the number `start` on, up to `limit` lines.
 pub fn listing(
   catalog: Catalog,
@@ -189,4 +204,14 @@ pub fn nothing_to_deal(catalog: Catalog, ending: Ending?) -> error.Error {
   }
 
   no_phrase_fits(ending, ". Try {advice}")
+}
+
+pub fn no_such_phrase(catalog: Catalog, number: Nat) -> error.Error {
+  count = catalog.count()
+  if not count.is_zero() {
+    return error.other("there's no phrase {number}. They're numbered from 1 to {count}")
+  }
+
+  under_rules = if catalog.grid.has_rules() { " under the rules in rules.txt" } else { "" }
+  no_phrase_fits(none, " these bars and accents{under_rules}")
 }
