@@ -2,9 +2,9 @@
 //
 //     starts | places | any number of names
 //     never  | two or three names
-import system
 import ./beats { Beats }
-import ./steps { Step, as_seen, is_skipped, key_of, lines_as_seen }
+import ./lines { cells_of, for_each_line }
+import ./steps { Step, key_of }
 
 // The only places within a beat where some steps may start. They're positions in her list of steps,
 // and if there are none, it's for every step.
@@ -17,7 +17,7 @@ pub type Ban = List<Int> where 2 <= it.size <= 3
 
 pub data Rules { starts: List<Starts> = [], bans: List<Ban> = [] }
 
-pub table Mistake | message: Str {
+pub table Mistake | message: LogLine {
   keyword         | "a rule begins with starts or never, and then a |"
   empty_cell      | "it has an empty cell"
   no_places       | "list the places, as in starts | 0, &"
@@ -26,10 +26,8 @@ pub table Mistake | message: Str {
   unknown_step    | "it names a step that isn't in steps.txt"
 }
 
-pub data BadRule { line: Int, mistake: Mistake }
-
-pub BadRule is Shown {
-  fn text(self) -> LogLine { "line {@line}: {system.unquoted_line(@mistake.message)}" }
+pub Mistake is Shown {
+  fn text(self) -> LogLine { @message }
 }
 
 fn parse_place(text: Str) -> Beats {
@@ -48,7 +46,7 @@ fn find_steps(names: [Text], steps: [Step]) -> List<Int> {
 
 // A line that's repeated is kept once, so that it costs nothing.
 fn Rules.add(edit self, line: Str, steps: [Step]) {
-  cells = line.split('|').map(cell => as_seen(cell))
+  cells = cells_of(line)
   if cells.any(cell => cell.is_empty()) { fail Mistake.empty_cell }
   match cells[0].lower_ascii() {
     "starts" => {
@@ -61,13 +59,8 @@ fn Rules.add(edit self, line: Str, steps: [Step]) {
   }
 }
 
-// Reads all her rules. Blank lines are skipped, and so are those that begin with #.
 pub fn parse(text: Str, steps: [Step]) -> Rules {
   var rules = Rules {}
-  for index, line in lines_as_seen(text) {
-    if is_skipped(line) { continue }
-    rules.add(line, steps) catch mistake { fail BadRule { line: index + 1, mistake } }
-  }
-
+  for_each_line(text, line => rules.add(line, steps))
   rules
 }

@@ -1,3 +1,4 @@
+import ./lines { BadLine }
 import ./steps as step_list
 
 const her_steps = """
@@ -57,12 +58,14 @@ test "the first mistake is reported with its line" {
     ("never | toe | toe\u{1b}", Mistake.unknown_step),
   )
   text = "starts | 0\n\n{line}\nwrong too"
-  expect rules_in(text) fails BadRule { line: 3, .. }
-  _ = rules_in(text) catch BadRule(bad) { expect bad.mistake == mistake }
+  expect rules_in(text) fails BadLine { number: 3, .. }
+  _ = rules_in(text) catch BadLine(bad) { expect "{bad.reason}" == "{mistake.message}" }
 }
 
 test "damaged rules are read or refused, and never panic" (position: u8, inserted: Text) {
   text = "starts | 0, 1/3, & | toe\nnever | toe | heel drop"
   at = Int(position) % text.size
-  _ = rules_in("{text[..at]}{inserted}{text[at + 1..]}") catch BadRule(bad) { expect bad.line >= 1 }
+  _ = rules_in("{text[..at]}{inserted}{text[at + 1..]}") catch BadLine(bad) {
+    expect bad.number >= 1
+  }
 }

@@ -1,9 +1,9 @@
 // The dancer's list of steps, which has a line for each:
 //
 //     name | length | sounds | shift or stay | free or standing
-import system
 import unicode
 import ./beats { Beats }
+import ./lines { as_seen, cells_of, for_each_line }
 
 // A mark with no letter or digit, such as a long dash, is never taken for something to hear.
 pub type SoundName = Text where it.chars.any(c => unicode.is_letter(c) or unicode.is_digit(c))
@@ -26,7 +26,7 @@ pub data Step {
   foot: WorkingFoot = :free,
 } where length.numerator >= 1, slots.size >= 1
 
-pub table Mistake | message: Str {
+pub table Mistake | message: LogLine {
   columns         | "expected name | length | sounds | shift or stay, and perhaps | standing"
   unprintable     | "it has a control character"
   no_name         | "the step has no name"
@@ -39,29 +39,8 @@ pub table Mistake | message: Str {
   foot            | "the fifth column must be free or standing"
 }
 
-pub data BadLine { number: Int, mistake: Mistake }
-
-pub BadLine is Shown {
-  fn text(self) -> LogLine { "line {@number}: {system.unquoted_line(@mistake.message)}" }
-}
-
-// What she sees of some text: its words, with one space between them. Pasted text may have any of
-// Unicode's spaces and invisible characters. Those that are unsafe to print stay, to be refused.
-pub fn as_seen(text: Str) -> Text {
-  visible =
-    unicode.split_where(text, c => unicode.is_default_ignorable(c) and not c.is_unsafe_to_print())
-  unicode.words(visible.join("")).join(" ")
-}
-
-pub fn lines_as_seen(text: Str) -> List<Str> {
-  text.lines().flat_map(line => {
-    unicode.split_where(line, c => c is '\u{b}'..='\r' | '\u{85}' | '\u{2028}' | '\u{2029}')
-  })
-}
-
-pub fn is_skipped(line: Str) -> Bool {
-  seen = as_seen(line)
-  seen.is_empty() or seen.starts_with("#")
+pub Mistake is Shown {
+  fn text(self) -> LogLine { @message }
 }
 
 // Two names stand for the same step if they have the same key.
@@ -79,7 +58,7 @@ fn parse_slot(word: Str) -> Slot {
 fn parse_step(line: Str) -> Step {
   claim if succeeds { result.key == key_of(result.name) }
 
-  cells = line.split('|').map(cell => as_seen(cell))
+  cells = cells_of(line)
   if not (4 <= cells.size <= 5) { fail Mistake.columns }
   if cells.any(cell => cell.chars.any(c => c.is_unsafe_to_print())) { fail Mistake.unprintable }
   if cells[0].is_empty() { fail Mistake.no_name }
@@ -101,7 +80,6 @@ fn parse_step(line: Str) -> Step {
   Step { name, key: key_of(name), length, slots, weight, foot }
 }
 
-// Reads the whole list. Blank lines are skipped, and so are those that begin with #.
 pub fn parse(text: Str) -> List<Step> {
   claim if succeeds { result.all_distinct(step => step.key) }
   claim if succeeds {
@@ -109,14 +87,13 @@ pub fn parse(text: Str) -> List<Step> {
   }
 
   var steps = List<Step>(), keys = Set<Text>()
-  for index, line in lines_as_seen(text) {
+  for_each_line(text, line => {
     invariant steps.all_distinct(step => step.key) and every step in steps { keys.has(step.key) }
 
-    if is_skipped(line) { continue }
-    step = parse_step(line) catch mistake { fail BadLine { number: index + 1, mistake } }
-    if not keys.add(step.key) { fail BadLine { number: index + 1, mistake: :same_name } }
+    step = parse_step(line)
+    if not keys.add(step.key) { fail Mistake.same_name }
     steps.push(step)
-  }
+  })
 
   steps
 }

@@ -1,3 +1,5 @@
+import ./lines { BadLine }
+
 test "a step has a length, sounds, a weight and a foot" {
   expect parse(
     "\u{feff}# mine\r\n\r\n Swung \t Flap | 1 | (brush) - step | Shift\r\nhop|1/3|hop|stay|standing"
@@ -102,7 +104,7 @@ test "each mistake is reported with its line" {
   )
   expect parse("ball change | 1 | ball step | stay\n\n{line}") fails BadLine { number: 3, .. }
   _ = parse("ball change | 1 | ball step | stay\n{line}") catch bad {
-    expect bad.mistake == mistake
+    expect "{bad.reason}" == "{mistake.message}"
   }
 }
 
