@@ -29,6 +29,14 @@ pub Beats is FromText {
   }
 }
 
+// A fraction below 1, such as how far past a beat something comes.
+pub type PartOfBeat = Beats where it.numerator < it.denominator
+
+// What she writes as &.
+pub const half_beat: PartOfBeat = Beats { numerator: 1, denominator: 2 }
+
+pub fn parse_part_of_beat(text: Str) -> PartOfBeat? { PartOfBeat.of(try Beats.read(text)) }
+
 // The length of a bar, unreduced, and whether she wrote it as a whole number plus a fraction.
 pub data Bar { length: Beats, is_mixed: Bool = false }
 
@@ -51,8 +59,8 @@ pub Bar is FromText {
 
   fn read(text: Str) -> Bar? {
     (whole, some(fraction)) = text.cut('+') else return Bar { length: try Beats.read(text) }
-    part = try Beats.read(fraction)
-    if not fraction.has('/') or part.numerator >= part.denominator { return none }
+    if not fraction.has('/') { return none }
+    part = try parse_part_of_beat(fraction)
     top = i128(try parse_natural(whole)) * part.denominator + part.numerator
     Bar { length: Beats { ..part, numerator: try Natural.of(top) }, is_mixed: true }
   }
@@ -85,7 +93,7 @@ pub fn has_too_many_beats(bar: Bar, bars: Bars, limit: Int) -> Bool {
 }
 
 // A place in a bar: a beat, counted from 1, and how far past that beat.
-pub data Count { beat: Positive, past: Beats } where past.numerator < past.denominator
+pub data Count { beat: Positive, past: PartOfBeat }
 
 pub Count is Shown {
   fn text(self) -> Text {
@@ -98,13 +106,11 @@ pub Count is Shown {
 // Reads "2", "2+1/3", or "2&", which is short for "2+1/2".
 fn parse_count(text: Str) -> Count? {
   if text.strip_suffix("&") is some(beat) {
-    return Count { beat: try parse_positive(beat), past: Beats { numerator: 1, denominator: 2 } }
+    return Count { beat: try parse_positive(beat), past: half_beat }
   }
 
   (beat, fraction) = text.cut('+')
-  past = try Beats.read(fraction else "0")
-  if past.numerator >= past.denominator { return none }
-  Count { beat: try parse_positive(beat), past }
+  Count { beat: try parse_positive(beat), past: try parse_part_of_beat(fraction else "0") }
 }
 
 // A count that needs a sound, in one bar, or in every bar if none is named.

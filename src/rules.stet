@@ -2,7 +2,7 @@
 //
 //     starts | places | any number of names
 //     never  | two or three names
-import ./beats { Beats }
+import ./beats { Beats, half_beat, parse_part_of_beat }
 import ./lines { cells_of, for_each_line }
 import ./steps { Step, key_of }
 
@@ -31,10 +31,8 @@ pub Mistake is Shown {
 }
 
 fn parse_place(text: Str) -> Beats {
-  if text == "&" { return Beats { numerator: 1, denominator: 2 } }
-  place = Beats.read(text) else fail Mistake.place
-  if place.numerator >= place.denominator { fail Mistake.place }
-  place
+  if text == "&" { return half_beat }
+  parse_part_of_beat(text) else fail Mistake.place
 }
 
 fn find_steps(names: [Text], steps: [Step]) -> List<Int> {
