@@ -134,10 +134,15 @@ fn measure(step: Step, ticks_per_beat: Positive, take places: List<Int>?) -> Mov
   Move { step, ticks, strikes, places }
 }
 
+// A move's places and a line's steps are read alike: none allows all, and an empty list nothing.
+spec fn has_or_is_open(allowed: List<Int>?, item: Int) -> Bool {
+  if allowed is some(listed) { listed.has(item) } else { true }
+}
+
 // Whether each `starts` line for a step lists the place that's this many ticks past a beat.
 spec fn is_listed_by_all(lines: [Starts], step: Int, past: Int, ticks_per_beat: Int) -> Bool {
   every line in lines {
-    if line.steps.is_empty() or line.steps.has(step) {
+    if has_or_is_open(line.steps, step) {
       any place in line.places { is_exact(past, place, ticks_per_beat) }
     }
   }
@@ -156,10 +161,6 @@ fn ticks_of_places(places: [Beats], ticks_per_beat: Positive) -> List<Int> {
   }
 
   ticks
-}
-
-spec fn has_or_is_open(places: List<Int>?, past: Int) -> Bool {
-  if places is some(listed) { listed.has(past) } else { true }
 }
 
 fn places_for(step: Int, lines: [Starts], ticks_per_beat: Positive) -> List<Int>? {

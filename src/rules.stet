@@ -6,11 +6,15 @@ import ./beats { Beats, half_beat, parse_part_of_beat }
 import ./lines { cells_of, for_each_line }
 import ./steps { Step, key_of }
 
-// The only places within a beat where some steps may start. They're positions in her list of steps,
-// and if there are none, it's for every step.
-pub data Starts { places: List<Beats>, steps: List<Int> }
+// The only places within a beat where some steps may start.
+pub data Starts {
+  places: List<Beats>,
+  steps: List<Int>?,  // Their positions in her list, or none if it's for every step.
+}
 
-pub fn Starts.covers(self, step: Int) -> Bool { @steps.is_empty() or @steps.has(step) }
+pub fn Starts.covers(self, step: Int) -> Bool {
+  if @steps is some(named) { named.has(step) } else { true }
+}
 
 // The positions of steps that may not come straight after one another, in this order.
 pub type Ban = List<Int> where 2 <= it.size <= 3
@@ -50,7 +54,9 @@ fn Rules.add(edit self, line: Str, steps: [Step]) {
     "starts" => {
       listed = cells.get(1) else fail Mistake.no_places
       places = listed.split(',').map(place => parse_place(place.trim()))
-      @starts.push_unique(Starts { places, steps: find_steps(cells[2..], steps) })
+      names = cells[2..]
+      named: List<Int>? = if names.is_empty() { none } else { find_steps(names, steps) }
+      @starts.push_unique(Starts { places, steps: named })
     }
     "never" => @bans.push_unique(Ban.of(find_steps(cells[1..], steps)) else fail Mistake.name_count)
     else => fail Mistake.keyword

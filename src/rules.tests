@@ -14,7 +14,7 @@ fn place(numerator: Int, denominator: Int) -> Beats { Beats { numerator, denomin
 
 test "starts has places, and perhaps names" {
   expect rules_in("starts | 0, 1/3,& , 2/4\nstarts | 0/7 | heel drop | toe").starts == [
-    Starts { places: [place(0, 1), place(1, 3), place(1, 2), place(2, 4)], steps: [] },
+    Starts { places: [place(0, 1), place(1, 3), place(1, 2), place(2, 4)], steps: none },
     Starts { places: [place(0, 7)], steps: [1, 0] },
   ]
 }
