@@ -1,5 +1,13 @@
 import ./changes { Change, Name }
 
+test "practicing a phrase again moves it to the end" {
+  var practice = Practice()
+  practice.record([["a"], ["a", "b"], ["b"]])
+  practice.record([["a"]])
+  expect practice.forget(["b"])
+  expect practice.phrases == [["a", "b"], ["a"]]
+}
+
 // A record that she has edited may list a phrase twice, and then its last place is what counts.
 fn Practice.order(self) -> List<Spelling> { Set.of(@phrases.reversed()).keys().reversed() }
 
