@@ -1,4 +1,8 @@
 // The note that the record keeps of her last deal, and how that deal is taken back.
+//
+// A deal moves its whole hand to the end of the record, and so does each mark. So the record is the
+// phrases that weren't dealt, in their old order, then the hand, and then what she has marked
+// since.
 part of practice
 
 // A phrase that was dealt again. Its place is how many of the phrases that weren't dealt came
@@ -6,8 +10,15 @@ part of practice
 pub data Repeat { phrase: Spelling, place: Size }
 
 // What an undo has to take back. A phrase leaves `fresh` and `repeats` once she marks or unmarks
-// it. `marked` is what she has marked since, which a rename could make look like part of the deal.
-pub data LastDeal { fresh: List<Spelling>, repeats: List<Repeat>, marked: List<Spelling> = [] }
+// it.
+pub data LastDeal {
+  fresh: List<Spelling>,
+  repeats: List<Repeat>,
+
+  // What she has marked since. Renaming a step in the file can turn one of these into another copy
+  // of a dealt phrase. Without this list, an undo would take that copy for the deal's, and move it.
+  marked: List<Spelling> = [],
+}
 
 pub LastDeal is Json { omits_defaults = true }
 
@@ -44,6 +55,9 @@ fn find_repeats(phrases: [Spelling], dealt: Set<Spelling>) -> List<Repeat> {
 }
 
 // Drops a phrase from the repeats, and moves up each one that it came before in the record.
+//
+// A `place` counts only the phrases that weren't dealt. Those come first in the record, so their
+// positions count the same way. A dealt or marked phrase is past every place, and moves nothing up.
 fn close_gaps(edit repeats: List<Repeat>, phrases: [Spelling], removed: Spelling) {
   repeats.retain(repeat => repeat.phrase != removed)
   for at, phrase in reverse phrases {
@@ -60,39 +74,58 @@ pub NoDeal is Shown {
   fn text(self) -> LogLine { "there's no deal to take back" }
 }
 
-// A position in the record, and then a turn among the phrases that go there.
-type Rank = (Int, Int)
+// What an undo does with a copy of a phrase that stays practiced. The record has several copies of
+// one phrase only if she has edited it, as by renaming a step.
+type Fate =
+  | to_front                           // Dealt as fresh. Its older copy's place is to count again.
+  | to_place(place: Size, turn: Size)  // A repeat. Those that share a place go by their turns.
+  | stay
 
-// Moves each repeat back to its place, just ahead of the phrase that has that position now.
-//
-// A rename can leave several copies of a phrase, and only those that the deal wrote may move. One
-// that it dealt as fresh goes to the front, so that the phrase goes by its older copy's place.
+// The fates of each phrase's last copies, in the order in which those were written.
+fn LastDeal.fates(self) -> Map<Spelling, List<Fate>> {
+  var fates = Map<Spelling, List<Fate>>()
+  for phrase in @fresh { fates.get_or_insert(phrase, []).push(:to_front) }
+  for turn, repeat in @repeats {
+    fates.get_or_insert(repeat.phrase, []).push(:to_place(repeat.place, turn))
+  }
+
+  for phrase in @marked { fates.get_or_insert(phrase, []).push(:stay) }
+  fates
+}
+
+// Takes the fate of a phrase's last copy that hasn't had one. A copy from before the deal stays.
+fn take_last_fate(edit fates: Map<Spelling, List<Fate>>, phrase: Spelling) -> Fate {
+  edit left = fates.get(phrase) else return :stay
+  left.pop() else :stay
+}
+
+// Ranks are compared field by field, so a repeat goes just ahead of the phrase that's staying
+// there.
+data Rank { position: Size, is_staying: Bool, turn: Size = 0 }
+
+Rank is Ordered
+
+// Puts the phrases back in the order that they'd have without the deal.
 fn put_back(edit phrases: List<Spelling>, deal: LastDeal) {
   claim every phrase: Spelling { phrases.has(phrase) == (old phrases).has(phrase) }
 
-  // Where each phrase's last copies go, in the order in which they were written. A marked one
-  // stays.
-  var moves = Map<Spelling, List<Rank?>>()
-  for phrase in deal.fresh { moves.get_or_insert(phrase, []).push((0, -1)) }
-  for turn, repeat in deal.repeats {
-    moves.get_or_insert(repeat.phrase, []).push((repeat.place, turn))
-  }
-
-  for phrase in deal.marked { moves.get_or_insert(phrase, []).push(none) }
-
-  var ranked = List<(Rank, Spelling)>()
+  var fates = deal.fates(), front = List<Spelling>(), ranked = List<(Rank, Spelling)>()
   for at, phrase in reverse phrases {
     invariant every other: Spelling {
-      ranked.any(((_, done)) => done == other) == phrases[at..].has(other)
+      (front.has(other) or ranked.any(((_, done)) => done == other)) == phrases[at..].has(other)
     }
 
-    var rank: Rank = (at, deal.repeats.size)
-    if edit moves.get(phrase) is some(left) and left.pop() is some(some(moved)) { rank = moved }
-    ranked.push((rank, phrase))
+    match take_last_fate(edit fates, phrase) {
+      :to_front => front.push(phrase)
+      :to_place(place, turn) =>
+        ranked.push((Rank { position: place, is_staying: false, turn }, phrase))
+      :stay => ranked.push((Rank { position: at, is_staying: true }, phrase))
+    }
   }
 
   ranked.sort_by(((rank, _)) => rank)
-  phrases = ranked.map(((_, phrase)) => phrase)
+  phrases = front
+  for (_, phrase) in take ranked { phrases.push(phrase) }
 }
 
 // Whether exactly this many different phrases are practiced in one record, and fresh in the next.
@@ -148,6 +181,9 @@ pub fn Practice.take_back(edit self) -> Int {
   var deal = @last_deal.take() else fail NoDeal {}
   freed = only_dealt(@phrases, deal.fresh)
   @phrases.retain(phrase => not freed.has(phrase))
+
+  // This is only for speed. The freed phrases are gone from the record, so they need no fates, and
+  // they're usually all of the fresh ones.
   deal.fresh.retain(phrase => not freed.has(phrase))
   put_back(edit @phrases, deal)
   freed.size
