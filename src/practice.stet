@@ -51,10 +51,6 @@ pub proof fn rules_make_nothing_fresh(
 
 // Makes these the most recently practiced phrases, and her last deal.
 pub fn Practice.record(edit self, danced: [Spelling]) {
-  claim every phrase: Spelling {
-    @phrases.has(phrase) == ((old @phrases).has(phrase) or danced.has(phrase))
-  }
-
   claim @phrases == (old @phrases).filter(phrase => not danced.has(phrase)) + danced
 
   // An undo would leave just what she had practiced before.
