@@ -63,7 +63,7 @@ pub fn read_practice(folder: Path) -> Practice {
 
   path = practice_path(folder)
   if not io.exists(path) { return Practice() }
-  saved = io.read(path) catch io.Error { reason: :missing, .. } { fail link_to_nothing(path) }
+  saved = follow_record(path, () => io.read(path))
   written = json.decode_saved<Practice>(saved) catch e {
     fail error.other("{path} can't be read: {e}")
   }
@@ -81,6 +81,8 @@ fn save_practice(folder: Path, practice: Practice) {
 // Saves the change whole or not at all, while other runs wait, and returns its result. If the
 // change fails, nothing is saved.
 pub fn change_practice<T, E>(folder: Path, change: fn(edit Practice) -> T fails E) -> T {
+  // The lock is on a folder, since each save puts a new file in the record's place. The last slash
+  // keeps `io.lock` from creating a file there if that folder is missing.
   _lock = io.lock("{record_holder(folder)}/")
   var practice = read_practice(folder)
   outcome = change(edit practice)

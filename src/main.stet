@@ -229,7 +229,7 @@ fn unmark(home: Path, catalog: Catalog, number: Nat) -> Text {
 // Carries out the command, and returns what to print.
 fn run(options: Options) -> Text {
   home: Path = options.folder?.path() else "."
-  if options.folder is not none { folder.check_reachable(home) }
+  if options.folder is not none { folder.explain_if_denied(home) }
   match options.command {
     :init => {
       folder.create(home)
