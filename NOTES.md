@@ -23,7 +23,6 @@
 - Any sound that isn't soft meets an accent if it lands exactly on its count, even in the middle of a
   step. Sounds may land on other counts too.
 - A step may cross a bar line inside a phrase.
-- Her weight is always on one foot, so every phrase either loops or repeats on the other side.
 - A half may follow an unfinished triplet, so a step may start on a sixth of a beat, such as 2+5/6,
   unless a `starts` rule forbids it.
 - Phrases that loop have the lowest numbers. Each kind is in dictionary order, by her list of steps.
@@ -38,10 +37,8 @@
   are ignored, except for marks that set the direction of text. Those are refused, as control characters
   are, unless they're in a comment.
 - A loud sound's name needs a letter or a digit. A stray mark, such as a long dash, is refused.
-- Step names match whatever their case and spacing, in the record and the rules too, and two steps
-  can't share one.
-- A renamed step is a new step, so its phrases are fresh, unless she renames it in the record too. A
-  step that's dropped and put back keeps its history, and so does one that's redefined under its name.
+- A name matches by the same rule in steps.txt, rules.txt and the record, and two steps can't share one.
+- A step that's dropped and put back keeps its history, and so does one that's redefined under its name.
 - A rules.txt with only blank lines and `#` lines is the same as none.
 - A bad line in rules.txt is refused with the number of the first. It's bad if it has another keyword,
   an empty cell (even after a last `|`), no places or a bad one, a `never` with too few or too many

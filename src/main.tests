@@ -2,14 +2,14 @@
 // line as a whole. Each other subject has a file in commands/.
 import server/scenarios { read_file, remove_file, run_command, start_command, write_file }
 import ./samples { mixed_steps }
-import ./commands/helpers { printed, refused }
+import ./commands/helpers { printed, refused, took_back }
 
 // Runs a scene in a folder whose steps.txt has `mixed_steps`.
 pub fn with_tool(scene: fn()) {
   scenarios.run(main, autostart: false, files: [("steps.txt", mixed_steps)], scene)
 }
 
-test "the starter's steps can be counted straight after init" with scenarios {
+test "README.md's first session runs as it's shown" with scenarios {
   with_tool(() => {
     remove_file("steps.txt")
     expect run_command("init")
@@ -20,6 +20,19 @@ test "the starter's steps can be counted straight after init" with scenarios {
       repeat on the other side  181,935  181,935
       in all                    363,870  363,870
       """)
+    expect run_command("deal --accents 1,2&,4").stdout
+      .ends_with("\n\nFresh phrases left: 363,869\n")
+    expect run_command("show 222099 --accents 1,2&,4") == printed("""
+      Phrase 222099 leaves the left foot free, so it repeats on the other side.
+      bar  count  foot   step         sounds
+        1  1      right  ball change  >ball step
+           2      right  paradiddle   dig (spank) >ball heel
+           3      left   step         step
+           3&     right  step         step
+           4      left   toe          >toe
+           4+1/3  left   shuffle      (brush) spank
+      """)
+    expect run_command("undo") == took_back("1")
   })
 }
 
